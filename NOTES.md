@@ -1,0 +1,14 @@
+# Notes
+
+## Open questions about the spec
+- **Is -0 a negative fraction?** Its sign bit is set, but its value is zero, so it's read as zero. A record that has only 0 and -0 is refused as all zero.
+- **Must a record's fractions add up to 1?** 16-bit floats seldom do, and the spec gives no tolerance. So a bin's exact share is its fraction divided by the record's total, whatever that is, and a fraction above 1 is accepted.
+- **What's the layout of a file?** The spec calls it invented and doesn't give it, so it's defined in README.md. It has no checksum, so damage that turns one valid fraction into another isn't noticed.
+
+## Rules that must always hold
+1. Every row of my table adds up to exactly 10,000 hundredths.
+2. Each bin gets the floor of its exact share, or one more.
+3. The spare hundredths go to the largest remainders, and a tie goes to the bin with the lower index.
+4. Rounding never puts sediment in an empty bin, or shows a fuller bin as less than an emptier one.
+5. A record with a NaN, an infinity, a negative fraction or only zeros never appears in the table, and I'm told why, with its byte offset.
+6. No sample goes missing silently: each is a row or a refusal, in the file's order, and I'm told if the file is cut short.
