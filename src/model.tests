@@ -8,3 +8,17 @@ pub fn largest_remainder(weights: [Int]) -> List<Int> {
   for bin in ranked[..10_000 - shares.sum()] { shares[bin] += 1 }
   shares
 }
+
+// What IEEE 754 says that a binary16 pattern means. A finite value is counted in steps of 2^-24.
+pub type Binary16 = nan | infinite | finite(Int)
+
+pub fn binary16(bits: u16) -> Binary16 {
+  exponent = Int(bits) / 1024 % 32
+  mantissa = Int(bits) % 1024
+  if exponent == 31 {
+    return if mantissa == 0 { :infinite } else { :nan }
+  }
+
+  steps = if exponent == 0 { mantissa } else { (1024 + mantissa) << (exponent - 1) }
+  :finite(if bits >= 0x8000 { -steps } else { steps })
+}
