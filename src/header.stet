@@ -1,0 +1,44 @@
+// The header of an instrument file. Its numbers are little-endian.
+//
+//   4 bytes  "LSZ1"
+//   u32      the number of records that follow
+//   i32      the coarse edge of the first bin, in ten-thousandths of a phi
+//   u16      the width of each bin, in ten-thousandths of a phi, at least 1
+//   u16      the number of bins, at least 1
+
+pub const size = 16
+const magic = "LSZ1"
+
+pub type Phi = Decimal(4)
+type Positive = u16 where it > 0
+
+pub data Header { record_count: u32, first_edge: i32, bin_width: Positive, bin_count: Positive }
+
+pub table Problem | message: Str {
+  wrong_magic     | "this isn't a laser sizer file, since it doesn't begin with LSZ1"
+  cut_short       | "the file ends inside its header"
+  no_width        | "the header says that the bins have no width"
+  no_bins         | "the header says that there are no bins"
+}
+
+// Reads the header at the start of `bytes`.
+pub fn parse(bytes: [u8]) -> Header fails Problem {
+  if not bytes.starts_with(magic) { fail :wrong_magic }
+  if bytes.size < size { fail :cut_short }
+  Header {
+    record_count: bytes.load_le32(4),
+    first_edge: i32.wrap(bytes.load_le32(8)),
+    bin_width: Positive.of(bytes.load_le16(12)) else fail :no_width,
+    bin_count: Positive.of(bytes.load_le16(14)) else fail :no_bins,
+  }
+}
+
+// Names a bin by its edges, as in "phi -0.5 to 0.25".
+pub fn Header.bin_name(self, bin: u16) -> Text {
+  coarse = Int(@first_edge) + Int(bin) * @bin_width
+  "phi {edge_text(coarse)} to {edge_text(coarse + @bin_width)}"
+}
+
+fn edge_text(ten_thousandths: Int) -> Text {
+  Phi.units(ten_thousandths).text().without_trailing_zeros()
+}
