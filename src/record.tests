@@ -1,0 +1,36 @@
+import ./instrument {
+  infinity, largest, minus_half, minus_zero, nan, one_half, quarter, smallest, zero,
+}
+
+fn decode_fractions(patterns: [u16]) -> List<Int> fails Refusal {
+  decode(instrument.record(1, patterns), u16(patterns.size))
+}
+
+test "a record, worked by hand" {
+  bytes: [u8; 10] = [2, 1, 0, 0, 0x00, 0x34, 0x00, 0x38, 0x00, 0x34]
+  expect sample_number(bytes) == 258
+  expect decode(bytes, 3) == [2500, 5000, 2500]
+}
+
+test "fractions are scaled by their own total" {
+  expect decode_fractions([quarter, quarter, quarter]) == [3334, 3333, 3333]
+  expect decode_fractions([largest, largest]) == [5000, 5000]
+  expect decode_fractions([zero, smallest, minus_zero]) == [0, 10_000, 0]
+  expect decode_fractions([smallest, largest]) == [0, 10_000]
+}
+
+test "a bad fraction is refused in any bin" {
+  bin = each(0..3)
+  (bits, flaw) = each((nan, Flaw.nan), (infinity, Flaw.infinite), (minus_half, Flaw.negative))
+  var patterns = [one_half; 3]
+  patterns[bin] = bits
+  expect decode_fractions(patterns) fails :bad_fraction(u16(bin), flaw)
+}
+
+test "a refusal names the first bad fraction" {
+  expect decode_fractions([zero, minus_half, nan]) fails :bad_fraction(1, :negative)
+}
+
+test "a record of zeros is refused, whatever their signs" {
+  expect decode_fractions([zero, each(zero, minus_zero)]) fails :all_zero
+}
