@@ -17,3 +17,14 @@ pub fn record(number: u32, fractions: [u16]) -> List<u8> {
   for bits in fractions { bytes.put_le16(bits) }
   bytes
 }
+
+// A whole file, whose bins are each one phi wide and begin at -1 phi.
+pub fn file(bin_count: u16, records: [List<u8>]) -> List<u8> {
+  var bytes = copy "LSZ1".bytes
+  bytes.put_le32(u32(records.size))
+  bytes.put_le32(u32.wrap(-10_000))
+  bytes.put_le16(10_000)
+  bytes.put_le16(bin_count)
+  for one in records { bytes.extend(one) }
+  bytes
+}
