@@ -1,6 +1,7 @@
 // These tests run the real main on a simulated machine.
 import server/scenarios { CommandResult, run_command, start_command, write_file }
 import ./instrument { infinity, minus_half, minus_zero, nan, one_half, quarter, zero }
+import ./model
 
 fn with_tool(scene: fn()) { scenarios.run(main, autostart: false, scene) }
 
@@ -90,5 +91,37 @@ test "a reader that goes away ends the tool with 141" with scenarios {
     process = start_command("in")
     process.close_output()
     expect process.wait_for_exit(1m) == 141
+  })
+}
+
+// Most bit patterns would get a record refused, so this leans toward valid ones, zeros and ties.
+type Fraction = any_pattern(u16) | valid(ValidPattern) | empty | tied
+type ValidPattern = u16 where it < 0x7c00
+
+fn Fraction.bits(self) -> u16 {
+  match self {
+    :any_pattern(bits) => bits
+    :valid(bits) => bits
+    :empty => zero
+    :tied => quarter
+  }
+}
+
+test "a whole run matches the model" (samples: List<(u32, [Fraction; 3])>) with scenarios {
+  var records = List<List<u8>>(), expected = CommandResult { stdout: heading }
+  for index, (number, sample) in samples {
+    patterns = sample.map(fraction => fraction.bits())
+    records.push(instrument.record(number, patterns))
+    if model.reason_to_refuse(patterns) is some(reason) {
+      expected.exit_code = 1
+      expected.stderr += "refused sample {number} at byte {16 + 10 * index}: {reason}\n"
+    } else {
+      cells = model.largest_remainder(model.values(patterns)).map(share => "{share}")
+      expected.stdout += "{number},{cells.join(",")}\n"
+    }
+  }
+
+  with_tool(() => {
+    expect run_command("-", input: instrument.file(3, records)) == expected
   })
 }

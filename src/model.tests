@@ -22,3 +22,21 @@ pub fn binary16(bits: u16) -> Binary16 {
   steps = if exponent == 0 { mantissa } else { (1024 + mantissa) << (exponent - 1) }
   :finite(if bits >= 0x8000 { -steps } else { steps })
 }
+
+pub fn values(patterns: [u16]) -> List<Int> {
+  patterns.filter_map(bits => if binary16(bits) is :finite(steps) { some(steps) } else { none })
+}
+
+// It takes the bins to be one phi wide from -1 phi, as `instrument.file` makes them.
+pub fn reason_to_refuse(patterns: [u16]) -> Text? {
+  for bin, bits in patterns {
+    subject = "the fraction for phi {bin - 1} to {bin}"
+    match binary16(bits) {
+      :nan => return "{subject} is NaN"
+      :infinite => return "{subject} is infinite"
+      :finite(steps) => if steps < 0 { return "{subject} is negative" }
+    }
+  }
+
+  if values(patterns).sum() == 0 { "all of its fractions are zero" } else { none }
+}
