@@ -11,12 +11,20 @@ pub table Flaw | description: Str {
 
 // Every finite F16 is a whole multiple of the smallest one, 2^-24.
 const steps_in_one: F32 = 16_777_216.0
+const largest: F32 = 65_504.0
 
 // Returns the fraction's exact value in steps of 2^-24. -0 is zero, and isn't negative.
 pub inline fn to_weight(bits: u16) -> Weight fails Flaw {
   fraction = F16.from_bits(bits).to_f32()
-  if fraction.is_nan() { fail :nan }
-  if fraction.abs() == F32.infinity() { fail :infinite }
-  if fraction < 0.0 { fail :negative }
-  Weight((fraction * steps_in_one).to_int() else panic("a finite F16 is at most 65,504"))
+  if 0.0 <= fraction <= largest {
+    return (fraction * steps_in_one).to_int(0, 65_504 << 24) else panic("the fraction is in range")
+  }
+
+  fail if fraction.is_nan() {
+    :nan
+  } else if fraction.abs() > largest {
+    :infinite
+  } else {
+    :negative
+  }
 }
