@@ -1,56 +1,142 @@
 // Rounds a sample's bins to hundredths of a percent by largest remainder, in exact arithmetic.
+part proofs/rounding
 
 // 100%, in hundredths of a percent.
 pub const whole = 10_000
 
 // A bin's volume, in any unit that's the same for the whole sample.
 pub type Weight = Int where 0 <= it < weight_limit
-const weight_limit = 1 << 40
+const weight_bits = 40
+const weight_limit = 1 << weight_bits
 
 const max_bins = 65_535
+
+// A bin's exact share is `floor_share + remainder_of / total` hundredths.
+pub spec fn floor_share(weight: Int, total: Int) -> Int {
+  if total > 0 { weight * 10_000 / total } else { 0 }
+}
+
+pub spec fn remainder_of(weight: Int, total: Int) -> Int {
+  if total > 0 { weight * 10_000 % total } else { 0 }
+}
 
 // Returns each bin's share of the total weight, in hundredths of a percent.
 pub simd fn to_hundredths(weights: [Weight]) -> List<Int> {
   require weights.size <= max_bins, weights.any(weight => weight > 0)
+  claim result.size == weights.size and result.sum() == 10_000
+  claim every bin, weight in weights { 0 <= result[bin] - floor_share(weight, weights.sum()) <= 1 }
+
+  // A bin that's rounded up beats each that isn't, by a larger remainder or else a lower index.
+  claim every up in 0..weights.size {
+    every down in 0..weights.size {
+      if result[up] > floor_share(weights[up], weights.sum())
+          and result[down] == floor_share(weights[down], weights.sum()) {
+        remainder_of(weights[up], weights.sum()) > remainder_of(weights[down], weights.sum())
+          or remainder_of(weights[up], weights.sum()) == remainder_of(weights[down], weights.sum())
+            and up < down
+      }
+    }
+  }
+
+  // An empty bin stays empty, and a fuller bin never shows less than an emptier one.
+  claim every bin, weight in weights {
+    if weight == 0 { result[bin] == 0 }
+  }
+
+  claim every a in 0..weights.size {
+    every b in 0..weights.size {
+      if weights[a] > weights[b] { result[a] >= result[b] }
+    }
+  }
 
   var total = 0
   for weight in weights { total += weight }
 
   var hundredths = List.filled(weights.size, 0), remainders = List.filled(weights.size, 0)
-  var spare = whole
-  reciprocal = whole * weight_limit / total
-  for bin, weight in weights {
-    (hundredths[bin], remainders[bin]) = divide_share(weight, total, reciprocal)
-    spare -= hundredths[bin]
-  }
-
+  spare = round_down(weights, total, edit hundredths, edit remainders)
+  proof enough_remainders(remainders, spare, total)
   cutoff = find_cutoff(remainders, spare, total)
-  var spare_for_ties = spare - remainders.count(remainder => remainder > cutoff)
-  for bin, remainder in remainders {
-    hundredths[bin] += Int(remainder > cutoff)
-    if remainder == cutoff and spare_for_ties > 0 {
-      hundredths[bin] += 1
-      spare_for_ties -= 1
+  hand_out(edit hundredths, remainders, spare, cutoff)
+  prove every a in 0..weights.size {
+    every b in 0..weights.size {
+      if weights[a] > weights[b] { hundredths[a] >= hundredths[b] }
     }
+  } by {
+    fuller_bin_ranks_higher(weights[a], weights[b], total)
   }
 
   hundredths
+}
+
+// Sets each bin's floor and remainder, and returns how many hundredths the floors leave spare.
+inline fn round_down(
+  weights: [Weight],
+  total: Int,
+  edit floors: [Int],
+  edit remainders: [Int],
+) -> Int {
+  proved require total == weights.sum() and 0 < total <= max_bins * weight_limit
+  proved require floors.size == weights.size and remainders.size == weights.size
+  claim every bin, weight in weights {
+    floors[bin] == floor_share(weight, total) and remainders[bin] == remainder_of(weight, total)
+  }
+
+  claim result == whole - floors.sum()
+  claim remainders.sum() == result * total
+
+  reciprocal = (whole << weight_bits) / total
+  var spare = whole
+  for bin, weight in weights {
+    invariant every done in 0..bin {
+      floors[done] == floor_share(weights[done], total)
+        and remainders[done] == remainder_of(weights[done], total)
+    }
+
+    invariant spare == whole - floors[..bin].sum()
+    invariant (whole - spare) * total + remainders[..bin].sum() == whole * weights[..bin].sum()
+
+    (floors[bin], remainders[bin]) = divide_share(weight, total, reciprocal)
+    spare -= floors[bin]
+  }
+
+  spare
 }
 
 // Returns the quotient and remainder of `weight * whole / total`. It multiplies by the total's
 // reciprocal, since a division for each bin would be the slowest part of rounding. The reciprocal
 // was rounded down, so the estimate may be one too low.
 inline fn divide_share(weight: Weight, total: Int, reciprocal: Int) -> (Int, Int) {
-  estimate = weight * reciprocal / weight_limit
+  proved require 0 < total and weight <= total and reciprocal == (whole << weight_bits) / total
+  claim result.0 == floor_share(weight, total) and result.1 == remainder_of(weight, total)
+  claim result.0 * total + result.1 == weight * whole
+
+  estimate = (weight * reciprocal) >> weight_bits
   left = weight * whole - estimate * total
+  proof estimate_is_close(weight, total, reciprocal, estimate)
+  proof if left < total {
+    share_is_unique(weight, total, estimate, left)
+  } else {
+    share_is_unique(weight, total, estimate + 1, left - total)
+  }
+
   if left < total { (estimate, left) } else { (estimate + 1, left - total) }
 }
 
 // Returns a number that at most `spare` remainders exceed, and at least `spare` reach. It bisects
 // the range of the remainders, because counting vectorizes and sorting or selecting doesn't.
 inline fn find_cutoff(remainders: [Int], spare: Int, total: Int) -> Int {
+  proved require 0 < total and every remainder in remainders { 0 <= remainder < total }
+  proved require 0 <= spare <= remainders.size
+  claim result >= 0
+  claim remainders.count(remainder => remainder > result) <= spare
+  claim remainders.count(remainder => remainder >= result) >= spare
+
   var low = 0, high = total
   while high - low > 1 {
+    invariant 0 <= low < high <= total
+    invariant remainders.count(remainder => remainder >= low) >= spare
+    invariant remainders.count(remainder => remainder >= high) <= spare
+
     middle = low + (high - low) / 2
     reaching = remainders.count(remainder => remainder >= middle)
     if reaching == spare { return middle }
@@ -58,4 +144,41 @@ inline fn find_cutoff(remainders: [Int], spare: Int, total: Int) -> Int {
   }
 
   low
+}
+
+// Adds a hundredth to each bin above the cutoff, and gives the rest to the first bins that are at
+// it.
+inline fn hand_out(edit hundredths: [Int], remainders: [Int], spare: Int, cutoff: Int) {
+  proved require hundredths.size == remainders.size
+  proved require remainders.count(remainder => remainder > cutoff) <= spare
+  proved require remainders.count(remainder => remainder >= cutoff) >= spare
+  claim hundredths.sum() == (old hundredths).sum() + spare
+  claim every bin in 0..remainders.size {
+    hundredths[bin] == (old hundredths)[bin] + Int(is_rounded_up(remainders, spare, cutoff, bin))
+  }
+
+  var spare_for_ties = spare - remainders.count(remainder => remainder > cutoff)
+  spec ties = spare_for_ties
+  for bin, remainder in remainders {
+    invariant spare_for_ties == max(ties - remainders[..bin].count(r => r == cutoff), 0)
+    invariant hundredths.sum()
+      == (old hundredths).sum() + remainders[..bin].count(r => r > cutoff) + ties - spare_for_ties
+    invariant every i in 0..remainders.size {
+      hundredths[i]
+        == (old hundredths)[i] + Int(i < bin and is_rounded_up(remainders, spare, cutoff, i))
+    }
+
+    hundredths[bin] += Int(remainder > cutoff)
+    if remainder == cutoff and spare_for_ties > 0 {
+      hundredths[bin] += 1
+      spare_for_ties -= 1
+    }
+  }
+}
+
+spec fn is_rounded_up(remainders: [Int], spare: Int, cutoff: Int, bin: Int) -> Bool {
+  0 <= bin < remainders.size
+    and (remainders[bin] > cutoff
+      or remainders[bin] == cutoff
+        and remainders[..bin].count(r => r == cutoff) < spare - remainders.count(r => r > cutoff))
 }

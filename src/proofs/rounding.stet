@@ -1,0 +1,49 @@
+part of rounding
+
+// The reciprocal is off by less than 1, and a weight is below `weight_limit`, so the estimate is
+// the quotient or one less.
+proof fn estimate_is_close(weight: Int, total: Int, reciprocal: Int, estimate: Int) {
+  require 0 <= weight < weight_limit and 0 < total
+  require reciprocal == whole * weight_limit / total
+  require estimate == weight * reciprocal / weight_limit
+  claim 0 <= weight * whole - estimate * total < 2 * total
+
+  prove reciprocal * total <= whole * weight_limit < reciprocal * total + total
+
+  scaling_keeps_order(reciprocal * total, whole * weight_limit, weight)
+  scaling_keeps_order(whole * weight_limit, reciprocal * total + total, weight)
+  scaling_keeps_order(estimate * weight_limit, weight * reciprocal, total)
+  scaling_keeps_order(weight * reciprocal, estimate * weight_limit + weight_limit, total)
+  scaling_keeps_order(weight, weight_limit, total)
+}
+
+proof fn share_is_unique(weight: Int, total: Int, floor: Int, remainder: Int) {
+  require 0 <= weight and 0 <= remainder < total and floor * total + remainder == weight * whole
+  claim floor == floor_share(weight, total) and remainder == remainder_of(weight, total)
+}
+
+// Each remainder is less than one hundredth, so there are enough of them to take the spare ones.
+proof fn enough_remainders(remainders: [Int], spare: Int, total: Int) {
+  require 0 < total and remainders.sum() == spare * total
+  require every remainder in remainders { 0 <= remainder < total }
+  claim 0 <= spare <= remainders.count(remainder => remainder > 0)
+
+  remainders_are_small(remainders, total)
+  scaling_keeps_order(remainders.count(remainder => remainder > 0), spare, total)
+}
+
+proof fn remainders_are_small(remainders: [Int], total: Int) {
+  require every remainder in remainders { 0 <= remainder < total }
+  claim 0 <= remainders.sum() <= remainders.count(remainder => remainder > 0) * total
+
+  if remainders.size > 0 {
+    remainders_are_small(remainders[..remainders.size - 1], total)
+  }
+}
+
+proof fn fuller_bin_ranks_higher(fuller: Int, emptier: Int, total: Int) {
+  claim if 0 <= emptier < fuller and 0 < total {
+    (floor_share(fuller, total), remainder_of(fuller, total))
+      > (floor_share(emptier, total), remainder_of(emptier, total))
+  }
+}
