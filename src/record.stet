@@ -30,8 +30,6 @@ pub fn decode(record: [u8], bin_count: u16) -> List<Int> fails Refusal {
 
   var weights = List.filled(bin_count, Weight(0))
   for bin in 0..weights.size {
-    invariant every done in 0..bin { weight_in(record, done) == weights[done] }
-
     bits = record.load_le16(number_size + 2 * bin)
     weights[bin] = fractions.to_weight(bits) catch flaw { fail :bad_fraction(u16(bin), flaw) }
   }

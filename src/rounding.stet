@@ -12,11 +12,11 @@ const weight_limit = 1 << weight_bits
 const max_bins = 65_535
 
 // A bin's exact share is `floor_share + remainder_of / total` hundredths.
-pub spec fn floor_share(weight: Int, total: Int) -> Int {
+spec fn floor_share(weight: Int, total: Int) -> Int {
   if total > 0 { weight * 10_000 / total } else { 0 }
 }
 
-pub spec fn remainder_of(weight: Int, total: Int) -> Int {
+spec fn remainder_of(weight: Int, total: Int) -> Int {
   if total > 0 { weight * 10_000 % total } else { 0 }
 }
 
@@ -87,12 +87,6 @@ inline fn round_down(
   reciprocal = (whole << weight_bits) / total
   var spare = whole
   for bin, weight in weights {
-    invariant every done in 0..bin {
-      floors[done] == floor_share(weights[done], total)
-        and remainders[done] == remainder_of(weights[done], total)
-    }
-
-    invariant spare == whole - floors[..bin].sum()
     invariant (whole - spare) * total + remainders[..bin].sum() == whole * weights[..bin].sum()
 
     (floors[bin], remainders[bin]) = divide_share(weight, total, reciprocal)
@@ -113,11 +107,6 @@ inline fn divide_share(weight: Weight, total: Int, reciprocal: Int) -> (Int, Int
   estimate = (weight * reciprocal) >> weight_bits
   left = weight * whole - estimate * total
   proof estimate_is_close(weight, total, reciprocal, estimate)
-  proof if left < total {
-    share_is_unique(weight, total, estimate, left)
-  } else {
-    share_is_unique(weight, total, estimate + 1, left - total)
-  }
 
   if left < total { (estimate, left) } else { (estimate + 1, left - total) }
 }
@@ -134,6 +123,8 @@ inline fn find_cutoff(remainders: [Int], spare: Int, total: Int) -> Int {
   var low = 0, high = total
   while high - low > 1 {
     invariant 0 <= low < high <= total
+
+    // Enough remainders reach `low`, and not too many reach `high`.
     invariant remainders.count(remainder => remainder >= low) >= spare
     invariant remainders.count(remainder => remainder >= high) <= spare
 

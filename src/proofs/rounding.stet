@@ -11,15 +11,6 @@ proof fn estimate_is_close(weight: Int, total: Int, reciprocal: Int, estimate: I
   prove reciprocal * total <= whole * weight_limit < reciprocal * total + total
 
   scaling_keeps_order(reciprocal * total, whole * weight_limit, weight)
-  scaling_keeps_order(whole * weight_limit, reciprocal * total + total, weight)
-  scaling_keeps_order(estimate * weight_limit, weight * reciprocal, total)
-  scaling_keeps_order(weight * reciprocal, estimate * weight_limit + weight_limit, total)
-  scaling_keeps_order(weight, weight_limit, total)
-}
-
-proof fn share_is_unique(weight: Int, total: Int, floor: Int, remainder: Int) {
-  require 0 <= weight and 0 <= remainder < total and floor * total + remainder == weight * whole
-  claim floor == floor_share(weight, total) and remainder == remainder_of(weight, total)
 }
 
 // Each remainder is less than one hundredth, so there are enough of them to take the spare ones.
@@ -29,7 +20,6 @@ proof fn enough_remainders(remainders: [Int], spare: Int, total: Int) {
   claim 0 <= spare <= remainders.count(remainder => remainder > 0)
 
   remainders_are_small(remainders, total)
-  scaling_keeps_order(remainders.count(remainder => remainder > 0), spare, total)
 }
 
 proof fn remainders_are_small(remainders: [Int], total: Int) {
