@@ -12,3 +12,9 @@
 4. Rounding never puts sediment in an empty bin, or shows a fuller bin as less than an emptier one.
 5. A record with a NaN, an infinity, a negative fraction or only zeros never appears in the table, and I'm told why, with its byte offset.
 6. No sample goes missing silently: each is a row or a refusal, in the file's order, and I'm told if the file is cut short.
+
+## Other rules
+- A record with several bad fractions is refused once, for the first of them. -infinity is reported as infinite, and a NaN as NaN whatever its sign.
+- If a file is cut short or has extra data, the whole records before that point are still printed, and the exit code is 2 even if some were refused.
+- Sample numbers needn't be unique or in order.
+- A file with no records gives just the heading, and exits with 0.

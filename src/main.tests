@@ -125,3 +125,26 @@ test "a whole run matches the model" (samples: List<(u32, [Fraction; 3])>) with 
     expect run_command("-", input: instrument.file(3, records)) == expected
   })
 }
+
+const beach: [u8] = embed "../samples/beach.lsz"
+
+// Sample 101 is 0.1, 0.2, 0.4 and 0.3. As 16-bit floats, their exact shares are 999.9, 1999.8,
+// 3999.5 and 3000.9.
+test "the example in README.md" with scenarios {
+  stdout = """
+    sample,phi 0 to 0.5,phi 0.5 to 1,phi 1 to 1.5,phi 1.5 to 2
+    101,1000,2000,3999,3001
+    102,3334,3333,3333,0
+    105,0,1429,2857,5714
+
+    """
+  stderr = """
+    refused sample 103 at byte 40: the fraction for phi 1 to 1.5 is NaN
+    refused sample 104 at byte 52: all of its fractions are zero
+
+    """
+  with_tool(() => {
+    write_file("beach.lsz", beach)
+    expect run_command("beach.lsz") == CommandResult { exit_code: 1, stdout, stderr }
+  })
+}
