@@ -2,8 +2,8 @@
 //
 //   u32       the sample's number
 //   the rest  a 16-bit float for each bin, which is its volume fraction
-import ./fractions { Flaw }
-import ./rounding { Weight }
+import ./fractions { Flaw, flaw_of, steps_of }
+import ./rounding { Weight, is_rounding }
 
 const number_size = 4
 
@@ -22,11 +22,9 @@ pub fn sample_number(record: [u8]) -> u32 {
 pub fn decode(record: [u8], bin_count: u16) -> List<Int> fails Refusal {
   require record.size == size(bin_count)
 
-  // A record is accepted exactly when all of its fractions are valid, and one is above zero.
-  claim succeeds
-    == ((every bin in 0..bin_count { weight_in(record, bin) is not none })
-      and any bin in 0..bin_count { weight_in(record, bin) is some(weight) and weight > 0 })
-  claim if succeeds { result.size == bin_count and result.sum() == 10_000 }
+  // A record is accepted exactly when none of its fractions has a flaw, and one is above zero.
+  claim succeeds == is_acceptable(record, bin_count)
+  claim if succeeds { is_rounding(result, weights_in(record, bin_count)) }
 
   var weights = List.filled(bin_count, Weight(0))
   for bin in 0..weights.size {
@@ -35,11 +33,20 @@ pub fn decode(record: [u8], bin_count: u16) -> List<Int> fails Refusal {
   }
 
   if weights.all(weight => weight == 0) { fail :all_zero }
+
+  // With this, the rounding's claim is about the record's own bytes.
+  prove weights == weights_in(record, bin_count)
   rounding.to_hundredths(weights)
 }
 
-// A bin's weight, or none if its fraction isn't valid.
-spec fn weight_in(record: [u8], bin: Int) -> Int? {
-  bits = try record.le16(4 + 2 * bin)
-  if fractions.to_weight(bits) returns weight { weight } else { none }
+// The bit pattern of a bin's fraction.
+spec fn bits_in(record: [u8], bin: Int) -> u16 { record.le16(4 + 2 * bin) else 0 }
+
+spec fn weights_in(record: [u8], bin_count: Int) -> [Int] {
+  range_list(0, bin_count).map(bin => steps_of(bits_in(record, bin)))
+}
+
+spec fn is_acceptable(record: [u8], bin_count: Int) -> Bool {
+  (every bin in 0..bin_count { flaw_of(bits_in(record, bin)) is none })
+    and any bin in 0..bin_count { steps_of(bits_in(record, bin)) > 0 }
 }

@@ -20,34 +20,52 @@ spec fn remainder_of(weight: Int, total: Int) -> Int {
   if total > 0 { weight * 10_000 % total } else { 0 }
 }
 
-// Returns each bin's share of the total weight, in hundredths of a percent.
-pub simd fn to_hundredths(weights: [Weight]) -> List<Int> {
-  require weights.size <= max_bins, weights.any(weight => weight > 0)
-  claim result.size == weights.size and result.sum() == 10_000
-  claim every bin, weight in weights { 0 <= result[bin] - floor_share(weight, weights.sum()) <= 1 }
+// All the rules for rounding `weights` to `hundredths`.
+pub spec fn is_rounding(hundredths: [Int], weights: [Int]) -> Bool {
+  hundredths.size == weights.size
+    and hundredths.sum() == 10_000
+    and is_floor_or_one_more(hundredths, weights)
+    and favors_largest_remainders(hundredths, weights)
+    and does_no_harm(hundredths, weights)
+}
 
-  // A bin that's rounded up beats each that isn't, by a larger remainder or else a lower index.
-  claim every up in 0..weights.size {
+spec fn is_floor_or_one_more(hundredths: [Int], weights: [Int]) -> Bool {
+  hundredths.size == weights.size and every bin, weight in weights {
+    0 <= hundredths[bin] - floor_share(weight, weights.sum()) <= 1
+  }
+}
+
+// A bin that's rounded up beats each that isn't, by a larger remainder or else a lower index.
+spec fn favors_largest_remainders(hundredths: [Int], weights: [Int]) -> Bool {
+  total = weights.sum()
+  hundredths.size == weights.size and every up in 0..weights.size {
     every down in 0..weights.size {
-      if result[up] > floor_share(weights[up], weights.sum())
-          and result[down] == floor_share(weights[down], weights.sum()) {
-        remainder_of(weights[up], weights.sum()) > remainder_of(weights[down], weights.sum())
-          or remainder_of(weights[up], weights.sum()) == remainder_of(weights[down], weights.sum())
-            and up < down
+      if hundredths[up] > floor_share(weights[up], total)
+          and hundredths[down] == floor_share(weights[down], total) {
+        remainder_of(weights[up], total) > remainder_of(weights[down], total)
+          or remainder_of(weights[up], total) == remainder_of(weights[down], total) and up < down
       }
     }
   }
+}
 
-  // An empty bin stays empty, and a fuller bin never shows less than an emptier one.
-  claim every bin, weight in weights {
-    if weight == 0 { result[bin] == 0 }
-  }
-
-  claim every a in 0..weights.size {
-    every b in 0..weights.size {
-      if weights[a] > weights[b] { result[a] >= result[b] }
+// An empty bin stays empty, and a fuller bin never shows less than an emptier one.
+spec fn does_no_harm(hundredths: [Int], weights: [Int]) -> Bool {
+  hundredths.size == weights.size
+    and (every bin, weight in weights {
+      if weight == 0 { hundredths[bin] == 0 }
+    })
+    and every a in 0..weights.size {
+      every b in 0..weights.size {
+        if weights[a] > weights[b] { hundredths[a] >= hundredths[b] }
+      }
     }
-  }
+}
+
+// Returns each bin's share of the total weight, in hundredths of a percent.
+pub simd fn to_hundredths(weights: [Weight]) -> List<Int> {
+  require weights.size <= max_bins, weights.any(weight => weight > 0)
+  claim is_rounding(result, weights)
 
   var total = 0
   for weight in weights { total += weight }
