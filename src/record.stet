@@ -25,6 +25,7 @@ pub fn decode(record: [u8], bin_count: u16) -> List<Int> fails Refusal {
   // A record is accepted exactly when none of its fractions has a flaw, and one is above zero.
   claim succeeds == is_acceptable(record, bin_count)
   claim if succeeds { is_rounding(result, weights_in(record, bin_count)) }
+  claim if fails refusal { is_reason(refusal, record, bin_count) }
 
   var weights = List.filled(bin_count, Weight(0))
   for bin in 0..weights.size {
@@ -49,4 +50,14 @@ spec fn weights_in(record: [u8], bin_count: Int) -> [Int] {
 spec fn is_acceptable(record: [u8], bin_count: Int) -> Bool {
   (every bin in 0..bin_count { flaw_of(bits_in(record, bin)) is none })
     and any bin in 0..bin_count { steps_of(bits_in(record, bin)) > 0 }
+}
+
+// A refusal names the first bad bin and that bin's flaw, or else every fraction is 0 or -0.
+spec fn is_reason(refusal: Refusal, record: [u8], bin_count: Int) -> Bool {
+  match refusal {
+    :bad_fraction(bad, flaw) => bad < bin_count
+      and flaw_of(bits_in(record, bad)) == flaw
+      and every bin in 0..Int(bad) { flaw_of(bits_in(record, bin)) is none }
+    :all_zero => every bin in 0..bin_count { bits_in(record, bin) is 0x0000 | 0x8000 }
+  }
 }
