@@ -9,26 +9,57 @@ pub fn heading(file: Header) -> Text {
   line + "\n"
 }
 
+// A row is the sample's number and then each share, in decimal, with commas between them.
+pub spec fn row_text(sample_number: u32, hundredths: [Int]) -> [u8] {
+  signed_decimal(sample_number) + cells_text(hundredths) + ['\n']
+}
+
+spec fn cells_text(hundredths: [Int]) -> [u8] { hundredths.flat_map(share => cell_text(share)) }
+spec fn cell_text(share: Int) -> [u8] { [','] + signed_decimal(share) }
+
 // Each possible share's cell, with its comma, so that a row is written without formatting numbers.
-const cells: List<Cell> = List.filled_by(whole + 1, share => Cell.of(share))
+const cells = Cells { by_share: List.filled_by(whole + 1, share => Cell.of(share)) }
+
+type Cells { by_share: List<Cell> }
+  claim every share, cell in @by_share { cell.shows(share) }
 
 // The text is padded to one word, with its first byte lowest.
 type Cell { text: u64, size: u8 }
 
 const padded_size = 8
 
+spec fn Cell.shows(self, share: Int) -> Bool {
+  @size <= padded_size and @text.le_bytes()[..@size] == cell_text(share)
+}
+
 fn Cell.of(share: Int) -> Cell {
+  require 0 <= share <= whole
+  claim result.shows(share)
+
   text = ",{share}"
   Cell { text: text.pad_end(padded_size).bytes.load_le64(0), size: u8(text.size) }
 }
 
 pub fn add_row(edit output: List<u8>, sample_number: u32, hundredths: [Int]) {
+  claim output == old output + row_text(sample_number, hundredths)
+
   output.extend_number(sample_number, 10)
   var end = output.size
   output.grow_by(padded_size * hundredths.size, 0)
-  for share in hundredths {
-    output.store_le64(end, cells[share].text)
-    end += cells[share].size
+  spec start = end
+  for bin, share in hundredths {
+    invariant start <= end <= start + padded_size * bin
+    invariant output.size == start + padded_size * hundredths.size
+    invariant output[..end]
+      == old output + signed_decimal(sample_number) + cells_text(hundredths[..bin])
+
+    cell = cells.by_share[share]
+    spec written = output[..end]
+    output.store_le64(end, cell.text)
+    prove output[..end] == written
+    prove output[end..end + cell.size] == cell_text(share)
+    prove output[..end + cell.size] == written + cell_text(share)
+    end += cell.size
   }
 
   output.truncate(end)
