@@ -23,6 +23,9 @@ pub table Problem | message: Str {
 
 // Reads the header at the start of `bytes`.
 pub fn parse(bytes: [u8]) -> Header fails Problem {
+  claim succeeds == is_header(bytes)
+  claim if succeeds { result.is_read_from(bytes) }
+
   if not bytes.starts_with(magic) { fail :wrong_magic }
   if bytes.size < size { fail :cut_short }
   Header {
@@ -31,6 +34,17 @@ pub fn parse(bytes: [u8]) -> Header fails Problem {
     bin_width: Positive.of(bytes.load_le16(12)) else fail :no_width,
     bin_count: Positive.of(bytes.load_le16(14)) else fail :no_bins,
   }
+}
+
+spec fn is_header(bytes: [u8]) -> Bool {
+  bytes.size >= 16 and bytes[..4] == "LSZ1" and bytes.le16(12) != 0 and bytes.le16(14) != 0
+}
+
+pub spec fn Header.is_read_from(self, bytes: [u8]) -> Bool {
+  bytes.le32(4) == @record_count
+    and bytes.le32(8) == u32.wrap(@first_edge)
+    and bytes.le16(12) == @bin_width
+    and bytes.le16(14) == @bin_count
 }
 
 // Names a bin by its edges, as in "phi -0.5 to 0.25".
