@@ -8,6 +8,7 @@ import system
 import ./header { Header }
 import ./record
 import ./report
+import ./rounding
 
 // Prints a laser sizer's file as CSV, with a row for each sample and a column for each bin, in
 // hundredths of a percent. Refused samples are listed on standard error.
@@ -32,6 +33,48 @@ fn read_header(edit input: io.Reader) -> Header fails Failure {
   file
 }
 
+// Prints a record as a row or a refusal, and returns whether it was accepted. `row` is a buffer
+// that's reused.
+fn print_record(
+  file: Header,
+  bytes: [u8],
+  offset: Int,
+  edit row: List<u8>,
+  print: fn([u8]) fails io.Error,
+) -> Bool fails io.Error {
+  require bytes.size == record.size(file.bin_count)
+  claim if succeeds { result == record.is_acceptable(bytes, file.bin_count) }
+
+  // An accepted record's row is made from its own bytes.
+  claim if succeeds and result {
+    any record.decode(_, _) returned hundredths {
+      rounding.is_rounding(hundredths, record.weights_in(bytes, file.bin_count))
+        and row == report.row_text(bytes.load_le32(0), hundredths)
+    }
+  }
+
+  // A refused record gets no row, and one report, which has its number, its offset and the reason.
+  claim before report.add_row(_, _, _) { record.is_acceptable(bytes, file.bin_count) }
+  claim if succeeds { io.print_error.calls.size == Int(not result) }
+  claim before io.print_error(line) {
+    any record.decode(_, _) failed refusal {
+      record.is_reason(refusal, bytes, file.bin_count)
+        and line == report.refusal_line(file, bytes.load_le32(0), offset, refusal)
+    }
+  }
+
+  number = record.sample_number(bytes)
+  hundredths = record.decode(bytes, file.bin_count) catch refusal {
+    io.print_error(report.refusal_line(file, number, offset, refusal))
+    return false
+  }
+
+  row.clear()
+  report.add_row(edit row, number, hundredths)
+  print(row)
+  true
+}
+
 // Prints each record as a row or a refusal, and returns whether all were accepted.
 fn print_records(edit input: io.Reader, file: Header, print: fn([u8]) fails io.Error) -> Bool
     fails Failure | io.Error {
@@ -47,18 +90,10 @@ fn print_records(edit input: io.Reader, file: Header, print: fn([u8]) fails io.E
       )
     }
 
-    bytes = input.buffered()[..size]
-    number = record.sample_number(bytes)
-    hundredths = record.decode(bytes, file.bin_count) catch refusal {
-      io.print_error(report.refusal_line(file, number, offset, refusal))
+    if not print_record(file, input.buffered()[..size], offset, edit row, print) {
       all_accepted = false
-      input.skip(size)
-      continue
     }
 
-    row.clear()
-    report.add_row(edit row, number, hundredths)
-    print(row)
     input.skip(size)
   }
 

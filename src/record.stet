@@ -43,17 +43,17 @@ pub fn decode(record: [u8], bin_count: u16) -> List<Int> fails Refusal {
 // The bit pattern of a bin's fraction.
 spec fn bits_in(record: [u8], bin: Int) -> u16 { record.le16(4 + 2 * bin) else 0 }
 
-spec fn weights_in(record: [u8], bin_count: Int) -> [Int] {
+pub spec fn weights_in(record: [u8], bin_count: Int) -> [Int] {
   range_list(0, bin_count).map(bin => steps_of(bits_in(record, bin)))
 }
 
-spec fn is_acceptable(record: [u8], bin_count: Int) -> Bool {
+pub spec fn is_acceptable(record: [u8], bin_count: Int) -> Bool {
   (every bin in 0..bin_count { flaw_of(bits_in(record, bin)) is none })
     and any bin in 0..bin_count { steps_of(bits_in(record, bin)) > 0 }
 }
 
 // A refusal names the first bad bin and that bin's flaw, or else every fraction is 0 or -0.
-spec fn is_reason(refusal: Refusal, record: [u8], bin_count: Int) -> Bool {
+pub spec fn is_reason(refusal: Refusal, record: [u8], bin_count: Int) -> Bool {
   match refusal {
     :bad_fraction(bad, flaw) => bad < bin_count
       and flaw_of(bits_in(record, bad)) == flaw
