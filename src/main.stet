@@ -75,12 +75,39 @@ fn print_record(
   true
 }
 
+spec fn offset_of(file: Header, index: Int) -> Int { 16 + index * (4 + 2 * file.bin_count) }
+
 // Prints each record as a row or a refusal, and returns whether all were accepted.
 fn print_records(edit input: io.Reader, file: Header, print: fn([u8]) fails io.Error) -> Bool
     fails Failure | io.Error {
+  proved require input.position() == 16 and input.end == system.no_limit
+  claim never uses files except [files.read]
+  claim never uses Stderr except [print_record]
+
+  // Each record is taken once, in order, and its offset is where its bytes are in the input.
+  claim before print_record(given, _, offset, _, _) {
+    given == file and offset == offset_of(file, print_record.calls.size)
+  }
+
+  claim before print_record(_, bytes, offset, _, _) {
+    every contents: List<u8> {
+      if io.holds(old input.name, contents) { appears_at(contents, bytes, offset) }
+    }
+  }
+
+  claim if succeeds {
+    print_record.calls.size == file.record_count and print_record never failed
+  }
+
+  claim if succeeds { result == (print_record never returned false) }
+
   size = record.size(file.bin_count)
   var row = List<u8>(), all_accepted = true
   for index in 0..file.record_count {
+    invariant print_record.calls.size == index and input.position() == offset_of(file, index)
+    invariant input.name == old input.name and input.end == system.no_limit
+    invariant all_accepted == (print_record never returned false)
+
     offset = input.position()
     available = fill(edit input, size)
     if available < size {
