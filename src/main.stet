@@ -100,6 +100,8 @@ fn print_records(edit input: io.Reader, file: Header, print: fn([u8]) fails io.E
   }
 
   claim if succeeds { result == (print_record never returned false) }
+  claim if succeeds { input.position() == offset_of(file, file.record_count) }
+  claim input.name == old input.name and input.end == system.no_limit
 
   size = record.size(file.bin_count)
   var row = List<u8>(), all_accepted = true
@@ -129,6 +131,29 @@ fn print_records(edit input: io.Reader, file: Header, print: fn([u8]) fails io.E
 
 // Returns whether every sample was accepted.
 fn run(options: Options) -> Bool fails Failure {
+  claim never uses files except [files.read]
+
+  // The records are read by the input's own header.
+  claim before print_records(input, file, _) {
+    every contents: List<u8> {
+      if io.holds(input.name, contents) { file.is_read_from(contents) }
+    }
+  }
+
+  // A run only succeeds after one pass over the records, and if nothing follows the last of them.
+  claim print_records.calls.size <= 1
+  claim if succeeds {
+    any print_records(_, _, _) returned all_accepted { result == all_accepted }
+  }
+
+  claim if succeeds {
+    every print_records(input, file, _) returned _ {
+      every contents: List<u8> {
+        if io.holds(input.name, contents) { contents.size <= offset_of(file, file.record_count) }
+      }
+    }
+  }
+
   var input = io.reader_or_stdin(options.file.path()) catch e { fail :bad_input("{e}") }
   file = read_header(edit input)
   var all_accepted = true
@@ -151,6 +176,10 @@ fn report_error(exit_code: u8, message: Str) -> u8 {
 }
 
 fn main() -> u8 {
+  claim if run called {
+    (result == 0) == (run returned true) and (result == 1) == (run returned false)
+  }
+
   options = cli.read<Options>("laser-sizer") catch e { return cli.report(e) }
   all_accepted = run(options) catch failure {
     return match failure {
