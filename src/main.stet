@@ -100,6 +100,15 @@ fn print_records(edit input: io.Reader, file: Header, print: fn([u8]) fails io.E
   }
 
   claim if succeeds { result == (print_record never returned false) }
+
+  // It only stops early if it can't read or write, or the input really is too short.
+  claim if fails io.Error(_) { print_record failed _ }
+  claim if fails Failure and fill never failed {
+    every contents: List<u8> {
+      if io.holds(old input.name, contents) { contents.size < offset_of(file, file.record_count) }
+    }
+  }
+
   claim if succeeds { input.position() == offset_of(file, file.record_count) }
   claim input.name == old input.name and input.end == system.no_limit
 
