@@ -2,6 +2,8 @@
 //
 // Prints an instrument file's samples as a table, and reports those that it refuses on standard
 // error. It holds only one record at a time.
+must not panic
+
 import cli
 import io
 import system

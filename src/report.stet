@@ -41,6 +41,7 @@ fn Cell.of(share: Int) -> Cell {
 }
 
 pub fn add_row(edit output: List<u8>, sample_number: u32, hundredths: [Int]) {
+  proved require every share in hundredths { 0 <= share <= whole }
   claim output == old output + row_text(sample_number, hundredths)
 
   output.extend_number(sample_number, 10)

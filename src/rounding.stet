@@ -24,6 +24,7 @@ spec fn remainder_of(weight: Int, total: Int) -> Int {
 pub spec fn is_rounding(hundredths: [Int], weights: [Int]) -> Bool {
   hundredths.size == weights.size
     and hundredths.sum() == 10_000
+    and (every share in hundredths { 0 <= share <= 10_000 })
     and is_floor_or_one_more(hundredths, weights)
     and favors_largest_remainders(hundredths, weights)
     and does_no_harm(hundredths, weights)
@@ -65,6 +66,11 @@ spec fn does_no_harm(hundredths: [Int], weights: [Int]) -> Bool {
 // Returns each bin's share of the total weight, in hundredths of a percent.
 pub simd fn to_hundredths(weights: [Weight]) -> List<Int> {
   require weights.size <= max_bins, weights.any(weight => weight > 0)
+
+  // The first three are parts of the last, whose proof is too long unless they come first.
+  claim is_floor_or_one_more(result, weights)
+  claim favors_largest_remainders(result, weights)
+  claim does_no_harm(result, weights)
   claim is_rounding(result, weights)
 
   var total = 0
@@ -105,6 +111,7 @@ inline fn round_down(
   reciprocal = (whole << weight_bits) / total
   var spare = whole
   for bin, weight in weights {
+    invariant whole - bin * whole <= spare <= whole
     invariant (whole - spare) * total + remainders[..bin].sum() == whole * weights[..bin].sum()
 
     (floors[bin], remainders[bin]) = divide_share(weight, total, reciprocal)
@@ -120,7 +127,7 @@ inline fn round_down(
 inline fn divide_share(weight: Weight, total: Int, reciprocal: Int) -> (Int, Int) {
   proved require 0 < total and weight <= total and reciprocal == (whole << weight_bits) / total
   claim result.0 == floor_share(weight, total) and result.1 == remainder_of(weight, total)
-  claim result.0 * total + result.1 == weight * whole
+  claim result.0 * total + result.1 == weight * whole and 0 <= result.0 <= whole
 
   estimate = (weight * reciprocal) >> weight_bits
   left = weight * whole - estimate * total
