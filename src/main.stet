@@ -167,14 +167,20 @@ fn run(options: Options) -> Bool fails Failure {
 
   var input = io.reader_or_stdin(options.file.path()) catch e { fail :bad_input("{e}") }
   file = read_header(edit input)
-  var all_accepted = true
+  var all_accepted = true, input_failure: Failure? = none
   io.with_stdout(print => {
     print(report.heading(file))
-    all_accepted = print_records(edit input, file, print)
+
+    // If this closure failed, `with_stdout` wouldn't say whether the rows so far were written.
+    all_accepted = print_records(edit input, file, print) catch Failure(failure) {
+      input_failure = failure
+      false
+    }
   }) catch io.Error(e) {
     fail :lost_output("the table is incomplete: {e}")
   }
 
+  if input_failure is some(failure) { fail failure }
   if fill(edit input, 1) > 0 {
     fail :bad_input("there's more data after the last record, at byte {input.position()}")
   }

@@ -13,10 +13,14 @@ code=0
 printf 'sample,phi -1 to 0,phi 0 to 1,phi 1 to 2\n7,3334,3333,3333\n' | diff - out
 echo 'refused sample 8 at byte 26: the fraction for phi 1 to 2 is NaN' | diff - err
 
-# A table that couldn't be written doesn't pass for a whole one.
+# A table that couldn't be written doesn't pass for a whole one, even if the file is damaged too.
+head -c 30 in > short
+cat in in > long
 if [ -c /dev/full ]; then
-  code=0
-  "$PROGRAM" in > /dev/full 2> err || code=$?
-  [ "$code" = 3 ]
-  grep -q 'the table is incomplete' err
+  for file in in short long; do
+    code=0
+    "$PROGRAM" "$file" > /dev/full 2> err || code=$?
+    [ "$code" = 3 ]
+    grep -q 'the table is incomplete' err
+  done
 fi
