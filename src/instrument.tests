@@ -28,3 +28,8 @@ pub fn file(bin_count: u16, records: [List<u8>]) -> List<u8> {
   for one in records { bytes.extend(one) }
   bytes
 }
+
+// The same file, with a header that promises `record_count` records, whatever it holds.
+pub fn promising(record_count: u32, whole_file: [u8]) -> List<u8> {
+  concat([whole_file[..4], record_count.le_bytes(), whole_file[8..]])
+}

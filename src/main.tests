@@ -73,6 +73,66 @@ test "data after the last record is reported" with scenarios {
   })
 }
 
+const refusal = "refused sample 8 at byte 16: the fraction for phi 0 to 1 is NaN\n"
+
+fn file_with_refusal() -> List<u8> {
+  instrument.file(3, [
+    instrument.record(8, [quarter, nan, quarter]),
+    instrument.record(7, [quarter, quarter, quarter]),
+  ])
+}
+
+fn expect_refusal_then_error(input: [u8], rows: Str, message: Str) {
+  stderr = "{refusal}laser-sizer: {message}\n"
+  expected = CommandResult { exit_code: 2, stdout: heading + rows, stderr }
+  with_tool(() => {
+    write_file("in", input)
+    expect run_command("in") == expected
+    expect run_command("-", input: input) == expected
+  })
+}
+
+test "a file with a refused sample that's also cut short exits with 2" with scenarios {
+  kept = each(0..10)
+  message = "the file is cut short: record 2 of 2, at byte 26, has {kept} of its 10 bytes"
+  expect_refusal_then_error(file_with_refusal()[..26 + kept], "", message)
+}
+
+test "a file with a refused sample and extra data exits with 2" with scenarios {
+  // Even a whole, valid record gets no row if the header doesn't count it.
+  extra = instrument.record(9, [quarter, quarter, quarter])[..each(1, 10)]
+  message = "there's more data after the last record, at byte 36"
+  expect_refusal_then_error(concat([file_with_refusal(), extra]), first_row, message)
+}
+
+test "a header may promise far more records than the file holds" with scenarios {
+  // If the count were cut to 16 or 31 bits, the first two would match the file.
+  promised = u32(each(0x1_0002, 0x8000_0002, 0xffff_ffff))
+  message = "the file is cut short: record 3 of {promised}, at byte 36, has 0 of its 10 bytes"
+  expect_refusal_then_error(instrument.promising(promised, file_with_refusal()), first_row, message)
+}
+
+test "a header that promises no records doesn't hide them" with scenarios {
+  with_tool(() => {
+    expect run_command("-", input: instrument.promising(0, good_file()))
+      == bad_input("there's more data after the last record, at byte 16", heading)
+  })
+}
+
+test "a pause in standard input isn't taken for its end" with scenarios {
+  input = file_with_refusal()
+  pause_at = each(1..36)
+  with_tool(() => {
+    process = start_command("-")
+    process.type_bytes(input[..pause_at])
+    expect process.wait_for_exit(1m) is none
+    process.type_bytes(input[pause_at..])
+    process.close_input()
+    expect process.wait_for_exit(1m) == 1
+    expect process.stdout() == heading + first_row and process.stderr() == refusal
+  })
+}
+
 test "input that can't be used prints no table" with scenarios {
   with_tool(() => {
     expect run_command("x") == bad_input("\"x\": no such file or folder")
