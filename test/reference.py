@@ -5,10 +5,12 @@ import os
 import random
 import struct
 import subprocess
+from decimal import Decimal
 from fractions import Fraction
 
 HEADER_SIZE = 16
 LARGEST = 0x7BFF
+NAN, INFINITY, NEGATIVE, MINUS_ZERO = 0x7E00, 0x7C00, 0xB800, 0x8000
 
 
 def largest_remainder(values):
@@ -21,34 +23,52 @@ def largest_remainder(values):
     return shares
 
 
-def check(samples, repeats=1):
+def phi_text(ten_thousandths):
+    return f"{Decimal(ten_thousandths).scaleb(-4):.4f}".rstrip("0").rstrip(".")
+
+
+def reason_to_refuse(values, names):
+    for value, name in zip(values, names):
+        if math.isnan(value):
+            return f"the fraction for {name} is NaN"
+        if math.isinf(value):
+            return f"the fraction for {name} is infinite"
+        if value < 0:
+            return f"the fraction for {name} is negative"
+    return None if any(values) else "all of its fractions are zero"
+
+
+def check(samples, repeats=1, first_edge=-10_000, width=1250):
     """Decodes a file that has these samples' bit patterns, `repeats` times over."""
     bins = len(samples[0])
+    edges = [phi_text(first_edge + width * i) for i in range(bins + 1)]
+    names = [f"phi {coarse} to {fine}" for coarse, fine in zip(edges, edges[1:])]
     records, rows, refused = [], [], []
-    for number, patterns in enumerate(samples):
+    for index, patterns in enumerate(samples):
+        number = random.getrandbits(32)
         record = struct.pack(f"<I{bins}H", number, *patterns)
         records.append(record)
         values = struct.unpack_from(f"<{bins}e", record, 4)
-        if all(math.isfinite(value) and value >= 0 for value in values) and any(values):
-            rows.append(",".join(map(str, [number, *largest_remainder(values)])))
+        if reason := reason_to_refuse(values, names):
+            refused.append((index, number, reason))
         else:
-            refused.append(number)
+            rows.append(",".join(map(str, [number, *largest_remainder(values)])) + "\n")
 
     with open("in", "wb") as file:
-        file.write(struct.pack("<4sIiHH", b"LSZ1", len(samples) * repeats, -10_000, 1250, bins))
+        file.write(struct.pack("<4sIiHH", b"LSZ1", len(samples) * repeats, first_edge, width, bins))
         file.write(b"".join(records) * repeats)
-    run = subprocess.run([os.environ["PROGRAM"], "in"], capture_output=True, text=True)
+    run = subprocess.run([os.environ["PROGRAM"], "in"], capture_output=True)
 
-    heading, *table = run.stdout.splitlines()
-    assert heading.count(",") == bins, f"wrong heading for {bins} bins"
+    heading, *table = run.stdout.decode().splitlines(keepends=True)
+    assert heading == ",".join(["sample", *names]) + "\n", f"wrong heading for {bins} bins"
     assert table == rows * repeats, f"wrong table for {bins} bins"
     reports = [
         f"refused sample {number} at byte "
-        f"{HEADER_SIZE + (repeat * len(samples) + number) * (4 + 2 * bins)}"
+        f"{HEADER_SIZE + (repeat * len(samples) + index) * (4 + 2 * bins)}: {reason}\n"
         for repeat in range(repeats)
-        for number in refused
+        for index, number, reason in refused
     ]
-    assert [line.split(":")[0] for line in run.stderr.splitlines()] == reports
+    assert run.stderr.decode() == "".join(reports), f"wrong refusals for {bins} bins"
     assert run.returncode == (1 if refused else 0)
 
 
@@ -59,6 +79,15 @@ def random_sample(bins):
     if random.random() < 0.1:
         patterns[random.randrange(bins)] = random.randrange(0x7C00, 0x10000)
     return patterns
+
+
+def flawed_samples(bins, first_bad):
+    """A sample for each flaw at `first_bad`, with another flaw in the last bin if that's later."""
+    for flaw, later in [(NAN, NEGATIVE), (INFINITY, NAN), (NEGATIVE, INFINITY)]:
+        patterns = [LARGEST] * bins
+        patterns[-1] = later
+        patterns[first_bad] = flaw
+        yield patterns
 
 
 random.seed(1)
@@ -73,3 +102,16 @@ for bins in range(1, 41):
 # The most bins that a header allows, and a long file of an ordinary width.
 check([[LARGEST] * 65_535, random_sample(65_535), random_sample(65_535)])
 check([random_sample(100) for _ in range(500)], repeats=200)
+
+# A flaw in each bin of an ordinary record, and in the widest one's, around 8 and 15 bits of index.
+check([sample for bad in range(100) for sample in flawed_samples(100, bad)])
+for bad in [0, 255, 256, 32_767, 32_768, 65_534]:
+    check(list(flawed_samples(65_535, bad)))
+
+# A wide record of zeros is refused, but the least sediment in its last bin is enough.
+check([[0] * 65_534 + [last] for last in [0, MINUS_ZERO, 1]])
+
+# Bins' names at the ends of the header's ranges, and on both sides of 0 phi.
+for first_edge in [-(2**31), -150, 2**31 - 1]:
+    for width in [1, 65_535]:
+        check(list(flawed_samples(65_535, 65_534)), first_edge=first_edge, width=width)
