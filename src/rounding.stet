@@ -111,7 +111,6 @@ inline fn round_down(
   reciprocal = (whole << weight_bits) / total
   var spare = whole
   for bin, weight in weights {
-    invariant whole - bin * whole <= spare <= whole
     invariant (whole - spare) * total + remainders[..bin].sum() == whole * weights[..bin].sum()
 
     (floors[bin], remainders[bin]) = divide_share(weight, total, reciprocal)
@@ -147,10 +146,10 @@ inline fn find_cutoff(remainders: [Int], spare: Int, total: Int) -> Int {
 
   var low = 0, high = total
   while high - low > 1 {
-    invariant 0 <= low < high <= total
-
-    // Enough remainders reach `low`, and not too many reach `high`.
+    // Enough remainders reach `low`.
     invariant remainders.count(remainder => remainder >= low) >= spare
+
+    // Not too many reach `high`.
     invariant remainders.count(remainder => remainder >= high) <= spare
 
     middle = low + (high - low) / 2

@@ -19,6 +19,7 @@ type CheckedPatterns { count: Int }
 // Stops at the first pattern that's misread.
 fn check_patterns() -> CheckedPatterns {
   for count in 0..pattern_count {
+    // All the patterns before this one have passed.
     invariant every bits: u16 {
       if bits < count { is_read_right(bits) }
     }
