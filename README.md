@@ -44,16 +44,30 @@ The records follow with no padding. Each has a u32 sample number, and then an IE
 
 ## What's proved
 
-Each fraction is first read as a whole number of steps of 2^-24. From those numbers, it's proved that:
+For every record, from its own bytes:
 
-- An accepted sample's bins add up to exactly 10,000.
-- Rounding gives each bin the floor of its exact share, or one more.
+- It's accepted exactly when none of its fractions is a NaN, infinite or negative, and at least one is above zero.
+- An accepted sample's bins add up to exactly 10,000, and each gets the floor of its exact share, or one more.
 - The bins that get one more have the largest remainders, and a tie goes to the lower index.
-- Rounding leaves an empty bin at 0, and never gives a fuller bin less than an emptier one.
-- A record is accepted exactly when each of its fractions was read as valid, and at least one is above zero.
+- An empty bin stays at 0, and a fuller bin never gets less than an emptier one.
+- An accepted sample's row is its number and then those shares, in decimal and in the bins' order.
+- No row is made for a refused sample, and it's reported once. The reason is its first bad bin with that bin's flaw, or else that every fraction is zero.
+
+For every input, as long as it doesn't change while it's read:
+
+- Given its bytes, a header is accepted exactly when it fits the format above, and each of its fields is read from the right bytes.
+- The records are taken once each and in order, and a refusal is given the offset at which its record begins.
+- Once the header is read, decoding only stops before the last record if the input really is cut short, or a read or a write fails.
+- Once the command line is accepted, a run that exits with 0 or 1 has decoded every record that the header promises, and nothing follows them. It's 0 exactly when all were accepted.
+- No input crashes the program, unless memory runs out.
+
+The prover can't reason about a float that's made from bits. So the build reads all 65,536 patterns and compares each with IEEE 754's definition, and the proofs go on from that result. They trust the compiler, Stet's standard library and the operating system.
 
 ## What's only tested
 
-- Reading a fraction, which includes telling that it's a NaN, infinite or negative. All 65,536 bit patterns are tested.
-- Reading the header, finding each record, passing its fractions to the rounding in order, writing the table, and the refusals' offsets and reasons. Whole runs are compared with a plain model, and with Python's 16-bit floats and exact fractions, up to 65,535 bins.
-- That no file crashes the program. A few indexes and sums are checked as it runs.
+- That the heading and each finished row reach standard output, with nothing else, and that a table which couldn't be written exits with 3.
+- The wording of the heading and of the messages, which includes the bins' names and printing a refusal's number, offset and reason.
+- Opening the file and fetching its header, that a sound file exits with 0 or 1, and that a bad command line or a damaged file exits with 2.
+- That the built program reads all 65,536 patterns as the build did.
+
+Whole runs are compared with a plain model, and with Python's 16-bit floats and exact fractions, up to 65,535 bins. Offsets are tested past 4 GiB, from a file and from a pipe.

@@ -193,6 +193,7 @@ fn report_error(exit_code: u8, message: Str) -> u8 {
 }
 
 fn main() -> u8 {
+  claim run called or cli.read failed _
   claim if run called {
     (result == 0) == (run returned true) and (result == 1) == (run returned false)
   }
