@@ -24,3 +24,17 @@ if [ -c /dev/full ]; then
     grep -q 'the table is incomplete' err
   done
 fi
+
+# Nor does a list of refusals that couldn't be written. The table is still finished, so here a row
+# follows the refusal.
+{ head -c 16 in; tail -c 10 in; head -c 26 in | tail -c 10; } > refusal_first
+head -c 30 refusal_first > short
+cat refusal_first in > long
+if [ -c /dev/full ]; then
+  for file in short long refusal_first; do
+    code=0
+    "$PROGRAM" "$file" > out 2> /dev/full || code=$?
+    [ "$code" = 3 ]
+  done
+  printf 'sample,phi -1 to 0,phi 0 to 1,phi 1 to 2\n7,3334,3333,3333\n' | diff - out
+fi
