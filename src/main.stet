@@ -165,6 +165,9 @@ fn run(options: Options) -> Bool fails Failure {
     }
   }
 
+  // A run whose report on standard error is incomplete always says that it lost output.
+  claim Stderr.write never returned :failed(_) or fails :lost_output(_)
+
   var input = io.reader_or_stdin(options.file.path()) catch e { fail :bad_input("{e}") }
   file = read_header(edit input)
   var all_accepted = true, input_failure: Failure? = none
@@ -197,6 +200,8 @@ fn main() -> u8 {
   claim if run called {
     (result == 0) == (run returned true) and (result == 1) == (run returned false)
   }
+
+  claim (result == 3) == (run failed :lost_output(_))
 
   options = cli.read<Options>("laser-sizer") catch e { return cli.report(e) }
   all_accepted = run(options) catch failure {
