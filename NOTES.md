@@ -16,7 +16,7 @@
 ## Other rules
 - A record with several bad fractions is refused once, for the first of them. -infinity is reported as infinite, and a NaN as NaN whatever its sign.
 - If a file is cut short or has extra data, the whole records before that point are still printed, and the exit code is 2 even if some were refused.
-- If the table can't be written in full, the exit code is 3, even if the file is also cut short or has extra data.
-- If standard error can't be written, the refusals are lost, and only the exit code shows that there were any.
+- If the table or the list of refusals can't be written in full, the exit code is 3, even if the file is also cut short or has extra data.
+- If a refusal can't be written, the table is still finished.
 - Sample numbers needn't be unique or in order.
 - A file with no records gives just the heading, and exits with 0.

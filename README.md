@@ -26,7 +26,7 @@ Give `-` as the file to read standard input. It holds one record at a time, and 
 | 0 | Every sample is in the table. |
 | 1 | Some samples were refused, and all the others are in the table. |
 | 2 | The command line is wrong, or the file can't be read, has a bad header, is cut short or goes on after its last record. |
-| 3 | The table couldn't be written in full. |
+| 3 | The table or the list of refusals couldn't be written in full. |
 
 ## The file format
 
@@ -59,6 +59,7 @@ For every input, as long as it doesn't change while it's read:
 - The records are taken once each and in order, and a refusal is given the offset at which its record begins.
 - Once the header is read, decoding only stops before the last record if the input really is cut short, or a read or a write fails.
 - Once the command line is accepted, a run that exits with 0 or 1 has decoded every record that the header promises, and nothing follows them. It's 0 exactly when all were accepted.
+- If a refusal can't be written, the exit code is 3.
 - No input crashes the program, unless memory runs out.
 
 The prover can't reason about a float that's made from bits. So the build reads all 65,536 patterns and compares each with IEEE 754's definition, and the proofs go on from that result. They trust the compiler, Stet's standard library and the operating system.

@@ -36,12 +36,14 @@ fn read_header(edit input: io.Reader) -> Header fails Failure {
 }
 
 // Prints a record as a row or a refusal, and returns whether it was accepted. `row` is a buffer
-// that's reused.
+// that's reused. If a refusal can't be written, it sets `is_refusal_lost` and doesn't fail, since
+// the table can still be finished.
 fn print_record(
   file: Header,
   bytes: [u8],
   offset: Int,
   edit row: List<u8>,
+  edit is_refusal_lost: Bool,
   print: fn([u8]) fails io.Error,
 ) -> Bool fails io.Error {
   require bytes.size == record.size(file.bin_count)
@@ -57,17 +59,19 @@ fn print_record(
 
   // A refused record gets no row, and one report, which has its number, its offset and the reason.
   claim before report.add_row(_, _, _) { record.is_acceptable(bytes, file.bin_count) }
-  claim if succeeds { io.print_error.calls.size == Int(not result) }
-  claim before io.print_error(line) {
+  claim if succeeds { Stderr.write.calls.size == Int(not result) }
+  claim is_refusal_lost == (old is_refusal_lost or Stderr.write returned :failed(_))
+  claim before Stderr.write(line) {
     any record.decode(_, _) failed refusal {
       record.is_reason(refusal, bytes, file.bin_count)
-        and line == report.refusal_line(file, bytes.load_le32(0), offset, refusal)
+        and line == report.refusal_line(file, bytes.load_le32(0), offset, refusal).bytes
     }
   }
 
   number = record.sample_number(bytes)
   hundredths = record.decode(bytes, file.bin_count) catch refusal {
-    io.print_error(report.refusal_line(file, number, offset, refusal))
+    line = report.refusal_line(file, number, offset, refusal)
+    if Stderr.write(line) is :failed(_) { is_refusal_lost = true }
     return false
   }
 
@@ -80,18 +84,22 @@ fn print_record(
 spec fn offset_of(file: Header, index: Int) -> Int { 16 + index * (4 + 2 * file.bin_count) }
 
 // Prints each record as a row or a refusal, and returns whether all were accepted.
-fn print_records(edit input: io.Reader, file: Header, print: fn([u8]) fails io.Error) -> Bool
-    fails Failure | io.Error {
+fn print_records(
+  edit input: io.Reader,
+  file: Header,
+  edit is_refusal_lost: Bool,
+  print: fn([u8]) fails io.Error,
+) -> Bool fails Failure | io.Error {
   proved require input.position() == 16 and input.end == system.no_limit
   claim never uses files except [files.read]
   claim never uses Stderr except [print_record]
 
   // Each record is taken once, in order, and its offset is where its bytes are in the input.
-  claim before print_record(given, _, offset, _, _) {
+  claim before print_record(given, _, offset, _, _, _) {
     given == file and offset == offset_of(file, print_record.calls.size)
   }
 
-  claim before print_record(_, bytes, offset, _, _) {
+  claim before print_record(_, bytes, offset, _, _, _) {
     every contents: List<u8> {
       if io.holds(old input.name, contents) { appears_at(contents, bytes, offset) }
     }
@@ -102,6 +110,7 @@ fn print_records(edit input: io.Reader, file: Header, print: fn([u8]) fails io.E
   }
 
   claim if succeeds { result == (print_record never returned false) }
+  claim is_refusal_lost == (old is_refusal_lost or Stderr.write returned :failed(_))
 
   // It only stops early if it can't read or write, or the input really is too short.
   claim if fails io.Error(_) { print_record failed _ }
@@ -120,6 +129,7 @@ fn print_records(edit input: io.Reader, file: Header, print: fn([u8]) fails io.E
     invariant print_record.calls.size == index and input.position() == offset_of(file, index)
     invariant input.name == old input.name and input.end == system.no_limit
     invariant all_accepted == (print_record never returned false)
+    invariant is_refusal_lost == (old is_refusal_lost or Stderr.write returned :failed(_))
 
     offset = input.position()
     available = fill(edit input, size)
@@ -130,7 +140,8 @@ fn print_records(edit input: io.Reader, file: Header, print: fn([u8]) fails io.E
       )
     }
 
-    if not print_record(file, input.buffered()[..size], offset, edit row, print) {
+    bytes = input.buffered()[..size]
+    if not print_record(file, bytes, offset, edit row, edit is_refusal_lost, print) {
       all_accepted = false
     }
 
@@ -145,7 +156,7 @@ fn run(options: Options) -> Bool fails Failure {
   claim never uses files except [files.read]
 
   // The records are read by the input's own header.
-  claim before print_records(input, file, _) {
+  claim before print_records(input, file, _, _) {
     every contents: List<u8> {
       if io.holds(input.name, contents) { file.is_read_from(contents) }
     }
@@ -154,11 +165,11 @@ fn run(options: Options) -> Bool fails Failure {
   // A run only succeeds after one pass over the records, and if nothing follows the last of them.
   claim print_records.calls.size <= 1
   claim if succeeds {
-    any print_records(_, _, _) returned all_accepted { result == all_accepted }
+    any print_records(_, _, _, _) returned all_accepted { result == all_accepted }
   }
 
   claim if succeeds {
-    every print_records(input, file, _) returned _ {
+    every print_records(input, file, _, _) returned _ {
       every contents: List<u8> {
         if io.holds(input.name, contents) { contents.size <= offset_of(file, file.record_count) }
       }
@@ -170,17 +181,21 @@ fn run(options: Options) -> Bool fails Failure {
 
   var input = io.reader_or_stdin(options.file.path()) catch e { fail :bad_input("{e}") }
   file = read_header(edit input)
-  var all_accepted = true, input_failure: Failure? = none
+  var all_accepted = true, is_refusal_lost = false, input_failure: Failure? = none
   io.with_stdout(print => {
     print(report.heading(file))
 
     // If this closure failed, `with_stdout` wouldn't say whether the rows so far were written.
-    all_accepted = print_records(edit input, file, print) catch Failure(failure) {
-      input_failure = failure
+    all_accepted = print_records(edit input, file, edit is_refusal_lost, print) catch Failure(e) {
+      input_failure = e
       false
     }
   }) catch io.Error(e) {
     fail :lost_output("the table is incomplete: {e}")
+  }
+
+  if is_refusal_lost {
+    fail :lost_output("the list of refused samples is incomplete")
   }
 
   if input_failure is some(failure) { fail failure }

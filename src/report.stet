@@ -74,5 +74,5 @@ pub fn refusal_line(file: Header, sample_number: u32, offset: Int, refusal: Refu
     :all_zero => "all of its fractions are zero"
   }
 
-  "refused sample {sample_number} at byte {offset}: {reason}"
+  "refused sample {sample_number} at byte {offset}: {reason}\n"
 }

@@ -38,3 +38,10 @@ if [ -c /dev/full ]; then
   done
   printf 'sample,phi -1 to 0,phi 0 to 1,phi 1 to 2\n7,3334,3333,3333\n' | diff - out
 fi
+
+# When both go to one place, the rows and the refusals stay in the file's order.
+code=0
+"$PROGRAM" in > both 2>&1 || code=$?
+[ "$code" = 1 ]
+cut -c 1-7 both > starts
+printf 'sample,\n7,3334,\nrefused\n' | diff - starts
