@@ -45,3 +45,17 @@ code=0
 [ "$code" = 1 ]
 cut -c 1-7 both > starts
 printf 'sample,\n7,3334,\nrefused\n' | diff - starts
+
+# A file that's cut short during the run is reported as cut short. Its table is far longer than a
+# pipe holds, so the program is still near the start when the first line arrives.
+head -c 26 in | tail -c 10 > records
+for _ in $(seq 17); do cat records records > twice && mv twice records; done
+{ printf 'LSZ1\000\000\002\000'; head -c 16 in | tail -c 8; cat records; } > shrinking
+{ "$PROGRAM" shrinking 2> err || echo $? > code; } | {
+  read -r _
+  python3 -c 'import os; os.truncate("shrinking", 16 + 100_000 * 10 + 5)'
+  cat > out
+}
+[ "$(cat code)" = 2 ]
+[ "$(wc -l < out)" -eq 100000 ]
+grep -q 'cut short' err
