@@ -1,4 +1,5 @@
 // These tests run the real main on a simulated machine.
+import system { FakeDisk }
 import server/scenarios { CommandResult, run_command, start_command, write_file }
 import ./instrument { infinity, minus_half, minus_zero, nan, one_half, quarter, zero }
 import ./model
@@ -63,6 +64,34 @@ test "a file that's cut short keeps its whole records, and is reported" with sce
     expect run_command("-", input: good_file()[..26 + kept])
       == bad_input(message, heading + first_row)
   })
+}
+
+// The file is several times as long as the first read, which takes 4 KB.
+const long_count = 2000
+type LongFileOffset = Int where 0 <= it < 16 + 10 * long_count
+
+test "a cut at any byte is reported, even after the file is opened" (cut_at: LongFileOffset)
+    with Fs, Disk, FileInfo, FileControl = FakeDisk.new() {
+  one = instrument.record(7, [quarter, quarter, quarter])
+  io.save("in", instrument.file(3, List.filled(long_count, one)))
+  var input = io.reader("in"), is_refusal_lost = false, table = List<u8>()
+  file = read_header(edit input)
+  io.open_to_write("in").resize(cut_at)
+
+  var message = ""
+  _ = print_records(
+    edit input,
+    file,
+    edit is_refusal_lost,
+    row => table.extend(row),
+  ) catch Failure.bad_input(reason) {
+    message = reason
+  }
+
+  expect message.contains("cut short")
+
+  // Records that were read before the cut may have rows too.
+  expect table.starts_with(first_row.repeat(max(cut_at - 16, 0) / 10))
 }
 
 test "data after the last record is reported" with scenarios {
