@@ -25,7 +25,14 @@ type Failure = bad_input(Text) | lost_output(Text)
 
 // Buffers at least `size` bytes unless the input ends first, and returns how many it has.
 fn fill(edit input: io.Reader, size: Size) -> Int fails Failure {
-  input.fill(size) catch e { fail :bad_input("{e}") }
+  input.fill(size) catch e {
+    // A Reader reports a file that has become shorter as busy, just as it does one that's in use.
+    if e.reason is :busy {
+      fail :bad_input("the file was cut short while it was being read, or is busy")
+    }
+
+    fail :bad_input("{e}")
+  }
 }
 
 fn read_header(edit input: io.Reader) -> Header fails Failure {
