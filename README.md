@@ -57,7 +57,7 @@ For every input, as long as it doesn't change while it's read:
 
 - Given its bytes, a header is accepted exactly when it fits the format above, and each of its fields is read from the right bytes.
 - The records are taken once each and in order, and a refusal is given the offset at which its record begins.
-- Once the header is read, decoding only stops before the last record if the input really is cut short, or a read or a write fails.
+- Unless a read fails, a record is only reported as cut short if it really is.
 - Once the command line is accepted, a run that exits with 0 or 1 has decoded every record that the header promises, and nothing follows them. It's 0 exactly when all were accepted.
 - If a refusal can't be written, the exit code is 3.
 - No input crashes the program, unless memory runs out.
@@ -68,7 +68,8 @@ The prover can't reason about a float that's made from bits. So the build reads 
 
 - That the heading and each finished row reach standard output, with nothing else, and that a table which couldn't be written exits with 3.
 - The wording of the heading and of the messages, which includes the bins' names and printing a refusal's number, offset and reason.
-- Opening the file and fetching its header, that a sound file exits with 0 or 1, and that a bad command line or a damaged file exits with 2.
+- Opening the file and fetching its header, and that a sound file is decoded to its end and exits with 0 or 1.
+- That a bad command line or a damaged file exits with 2, as does a file that's cut short while it's being read.
 - That the built program reads all 65,536 patterns as the build did.
 
 Whole runs are compared with a plain model, and with Python's 16-bit floats and exact fractions, up to 65,535 bins. Offsets are tested past 4 GiB, from a file and from a pipe.

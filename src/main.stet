@@ -25,6 +25,8 @@ type Failure = bad_input(Text) | lost_output(Text)
 
 // Buffers at least `size` bytes unless the input ends first, and returns how many it has.
 fn fill(edit input: io.Reader, size: Size) -> Int fails Failure {
+  claim if fails { io.Reader.fill failed _ }
+
   input.fill(size) catch e {
     // A Reader reports a file that has become shorter as busy, just as it does one that's in use.
     if e.reason is :busy {
@@ -119,7 +121,7 @@ fn print_records(
   claim if succeeds { result == (print_record never returned false) }
   claim is_refusal_lost == (old is_refusal_lost or Stderr.write returned :failed(_))
 
-  // It only stops early if it can't read or write, or the input really is too short.
+  // It only stops early if `fill` or `print_record` fails, or the input really is too short.
   claim if fails io.Error(_) { print_record failed _ }
   claim if fails Failure and fill never failed {
     every contents: List<u8> {
