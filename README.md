@@ -27,6 +27,7 @@ Give `-` as the file to read standard input. It holds one record at a time, and 
 | 1 | Some samples were refused, and all the others are in the table. |
 | 2 | The command line is wrong, or the file can't be read, has a bad header, is cut short or goes on after its last record. |
 | 3 | The table or the list of refusals couldn't be written in full. |
+| 141 | The program that was reading the table stopped early, as `head` does. |
 
 ## The file format
 
