@@ -60,7 +60,7 @@ fn print_record(
 
   // An accepted record's row is made from its own bytes.
   claim if succeeds and result {
-    any record.decode(_, _) returned hundredths {
+    any rounding.to_hundredths(_) returned hundredths {
       rounding.is_rounding(hundredths, record.weights_in(bytes, file.bin_count))
         and row == report.row_text(bytes.load_le32(0), hundredths)
     }
@@ -78,14 +78,14 @@ fn print_record(
   }
 
   number = record.sample_number(bytes)
-  hundredths = record.decode(bytes, file.bin_count) catch refusal {
+  weights = record.decode(bytes, file.bin_count) catch refusal {
     line = report.refusal_line(file, number, offset, refusal)
     if Stderr.write(line) is :failed(_) { is_refusal_lost = true }
     return false
   }
 
   row.clear()
-  report.add_row(edit row, number, hundredths)
+  report.add_row(edit row, number, rounding.to_hundredths(weights))
   print(row)
   true
 }

@@ -3,7 +3,7 @@
 //   u32       the sample's number
 //   the rest  a 16-bit float for each bin, which is its volume fraction
 import ./fractions { Flaw, flaw_of, steps_of }
-import ./rounding { Weight, is_rounding }
+import ./rounding { Weight }
 
 const number_size = 4
 
@@ -17,14 +17,17 @@ pub fn sample_number(record: [u8]) -> u32 {
   record.load_le32(0)
 }
 
-// Returns each bin's share of the sample, in hundredths of a percent. If several fractions are
-// bad, the refusal names the first.
-pub fn decode(record: [u8], bin_count: u16) -> List<Int> fails Refusal {
+// Returns each bin's exact fraction, in steps of 2^-24. If several fractions are bad, the refusal
+// names the first.
+pub fn decode(record: [u8], bin_count: u16) -> List<Weight> fails Refusal {
   require record.size == size(bin_count)
 
   // A record is accepted exactly when none of its fractions has a flaw, and one is above zero.
   claim succeeds == is_acceptable(record, bin_count)
-  claim if succeeds { is_rounding(result, weights_in(record, bin_count)) }
+  claim if succeeds {
+    result == weights_in(record, bin_count) and result.any(weight => weight > 0)
+  }
+
   claim if fails refusal { is_reason(refusal, record, bin_count) }
 
   var weights = List.filled(bin_count, Weight(0))
@@ -34,10 +37,7 @@ pub fn decode(record: [u8], bin_count: u16) -> List<Int> fails Refusal {
   }
 
   if weights.all(weight => weight == 0) { fail :all_zero }
-
-  // With this, the rounding's claim is about the record's own bytes.
-  prove weights == weights_in(record, bin_count)
-  rounding.to_hundredths(weights)
+  weights
 }
 
 // The bit pattern of a bin's fraction.

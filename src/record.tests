@@ -3,13 +3,14 @@ import ./instrument {
 }
 
 fn decode_fractions(patterns: [u16]) -> List<Int> fails Refusal {
-  decode(instrument.record(1, patterns), u16(patterns.size))
+  rounding.to_hundredths(decode(instrument.record(1, patterns), u16(patterns.size)))
 }
 
 test "a record, worked by hand" {
   bytes: [u8; 10] = [2, 1, 0, 0, 0x00, 0x34, 0x00, 0x38, 0x00, 0x34]
   expect sample_number(bytes) == 258
-  expect decode(bytes, 3) == [2500, 5000, 2500]
+  expect decode(bytes, 3) == [1 << 22, 1 << 23, 1 << 22]
+  expect rounding.to_hundredths(decode(bytes, 3)) == [2500, 5000, 2500]
 }
 
 test "fractions are scaled by their own total" {
