@@ -10,6 +10,7 @@ pub const size = 16
 const magic = "LSZ1"
 
 pub type Phi = Decimal(4)
+pub const one_phi = 10_000
 type Positive = u16 where it > 0
 
 pub data Header { record_count: u32, first_edge: i32, bin_width: Positive, bin_count: Positive }
@@ -47,9 +48,24 @@ pub spec fn Header.is_read_from(self, bytes: [u8]) -> Bool {
     and bytes.le16(14) == @bin_count
 }
 
+// A bin's coarse edge, in ten-thousandths of a phi. Its fine edge is `edge(bin + 1)`.
+pub fn Header.edge(self, bin: u16) -> Int { Int(@first_edge) + Int(bin) * @bin_width }
+
+pub spec fn Header.edge_at(self, bin: Int) -> Int { @first_edge + bin * @bin_width }
+
+// A summary needs every bin to lie between these.
+pub const coarsest_phi = -12
+pub const finest_phi = 20
+
+pub fn Header.can_be_summarized(self) -> Bool {
+  claim result == every bin in 0..=Int(@bin_count) { -120_000 <= @edge_at(bin) <= 200_000 }
+
+  @edge(0) >= coarsest_phi * one_phi and @edge(@bin_count) <= finest_phi * one_phi
+}
+
 // Names a bin by its edges, as in "phi -0.5 to 0.25".
 pub fn Header.bin_name(self, bin: u16) -> Text {
-  coarse = Int(@first_edge) + Int(bin) * @bin_width
+  coarse = @edge(bin)
   "phi {edge_text(coarse)} to {edge_text(coarse + @bin_width)}"
 }
 

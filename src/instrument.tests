@@ -1,4 +1,5 @@
 // Writes bytes as the instrument does, for other tests to decode.
+import ./header { Header }
 
 // Bit patterns of 16-bit floats.
 pub const zero: u16 = 0x0000
@@ -32,4 +33,14 @@ pub fn file(bin_count: u16, records: [List<u8>]) -> List<u8> {
 // The same file, with a header that promises `record_count` records, whatever it holds.
 pub fn promising(record_count: u32, whole_file: [u8]) -> List<u8> {
   concat([whole_file[..4], record_count.le_bytes(), whole_file[8..]])
+}
+
+// A header for a sample's bins. The edge and the width are in ten-thousandths of a phi.
+pub fn bins(first_edge: Int, bin_width: Int, bin_count: Int) -> Header {
+  Header {
+    record_count: 1,
+    first_edge: i32(first_edge),
+    bin_width: u16(bin_width),
+    bin_count: u16(bin_count),
+  }
 }

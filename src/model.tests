@@ -40,3 +40,14 @@ pub fn reason_to_refuse(patterns: [u16]) -> Text? {
 
   if values(patterns).sum() == 0 { "all of its fractions are zero" } else { none }
 }
+
+// Cuts each bin into slices that are one ten-thousandth of a phi wide, so none straddles a class.
+pub fn classes(first_edge: Int, bin_width: Int, weights: [Int]) -> List<Int> {
+  var amounts = [0; 4]
+  for slice in 0..weights.size * bin_width {
+    class = [-10_000, 40_000, 80_000].count(boundary => first_edge + slice >= boundary)
+    amounts[class] += weights[slice / bin_width]
+  }
+
+  largest_remainder(amounts)
+}

@@ -92,6 +92,23 @@ pub simd fn to_hundredths(weights: [Weight]) -> List<Int> {
   hundredths
 }
 
+// The same for weights that are too large for `to_hundredths`, whose speed depends on their limit.
+pub fn wide_to_hundredths(weights: [Int]) -> List<Int> {
+  proved require weights.size <= max_bins and every weight in weights { weight >= 0 }
+  proved require 0 < weights.sum() <= Int.max_value()
+  claim is_floor_or_one_more(result, weights)
+  claim favors_largest_remainders(result, weights)
+  claim does_no_harm(result, weights)
+  claim is_rounding(result, weights)
+
+  total = weights.sum()
+  var hundredths = weights.map(weight => Int(i128(weight) * whole / total))
+  remainders = weights.map(weight => Int(i128(weight) * whole % total))
+  spare = whole - hundredths.sum()
+  hand_out(edit hundredths, remainders, spare, find_cutoff(remainders, spare, total))
+  hundredths
+}
+
 // Sets each bin's floor and remainder, and returns how many hundredths the floors leave spare.
 inline fn round_down(
   weights: [Weight],

@@ -23,6 +23,7 @@ test "a tie goes to the bin with the lower index" {
 
 test "the smallest difference between two weights isn't a tie" {
   expect to_hundredths([heaviest - 1, heaviest - 1, heaviest]) == [3333, 3333, 3334]
+  expect wide_to_hundredths([1 << 61, 1 << 61, (1 << 61) + 1]) == [3333, 3333, 3334]
 }
 
 test "the most bins, with the heaviest weights" {
@@ -32,7 +33,13 @@ test "the most bins, with the heaviest weights" {
 
 fn expect_matches_model(weights: [Weight]) {
   if weights.all(weight => weight == 0) { return }
-  expect to_hundredths(weights) == model.largest_remainder(weights.map(weight => Int(weight)))
+  plain = weights.map(weight => Int(weight))
+  expected = model.largest_remainder(plain)
+  expect to_hundredths(weights) == expected
+
+  // Scaling the weights doesn't change their shares.
+  scale = Int.max_value() / plain.sum()
+  expect wide_to_hundredths(plain.map(weight => weight * scale)) == expected
 }
 
 test "matches the model" (weights: List<Weight>) { expect_matches_model(weights) }
