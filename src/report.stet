@@ -1,7 +1,8 @@
-// Writes the table, which is CSV with no cell that needs quotes, and the reasons for refusals.
+// Writes the tables, which are CSV with no cell that needs quotes, and the reasons for refusals.
 import ./header { Header }
 import ./record { Refusal }
 import ./rounding { whole }
+import ./summary { Summary }
 
 pub fn heading(file: Header) -> Text {
   var line = "sample"
@@ -65,6 +66,18 @@ pub fn add_row(edit output: List<u8>, sample_number: u32, hundredths: [Int]) {
 
   output.truncate(end)
   output.push('\n')
+}
+
+pub const summary_heading = "sample,total,gravel,sand,silt,clay,D10 um,D50 um,D90 um,"
+  + "mean phi,sorting phi,skewness,kurtosis\n"
+
+pub fn summary_row(sample_number: u32, summary: Summary) -> Text {
+  var line = "{sample_number},{summary.total.three_decimals()}"
+  for share in summary.classes { line.add(",{share}") }
+  for size in [summary.d10, summary.d50, summary.d90] { line.add(",{size.to_fixed(3)}") }
+  line.add(",{summary.mean.three_decimals()},{summary.sorting.three_decimals()}")
+  line.add(",{summary.skewness.three_decimals()},{summary.kurtosis.three_decimals()}\n")
+  line
 }
 
 // `offset` is where the sample's record begins in the file.
