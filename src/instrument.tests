@@ -7,6 +7,7 @@ pub const minus_zero: u16 = 0x8000
 pub const smallest: u16 = 0x0001
 pub const quarter: u16 = 0x3400
 pub const one_half: u16 = 0x3800
+pub const one: u16 = 0x3c00
 pub const minus_half: u16 = 0xb800
 pub const largest: u16 = 0x7bff
 pub const infinity: u16 = 0x7c00
@@ -21,12 +22,21 @@ pub fn record(number: u32, fractions: [u16]) -> List<u8> {
 
 // A whole file, whose bins are each one phi wide and begin at -1 phi.
 pub fn file(bin_count: u16, records: [List<u8>]) -> List<u8> {
+  file_with_bins(-10_000, 10_000, bin_count, records)
+}
+
+pub fn file_with_bins(
+  first_edge: i32,
+  bin_width: u16,
+  bin_count: u16,
+  records: [List<u8>],
+) -> List<u8> {
   var bytes = copy "LSZ1".bytes
   bytes.put_le32(u32(records.size))
-  bytes.put_le32(u32.wrap(-10_000))
-  bytes.put_le16(10_000)
+  bytes.put_le32(u32.wrap(first_edge))
+  bytes.put_le16(bin_width)
   bytes.put_le16(bin_count)
-  for one in records { bytes.extend(one) }
+  for sample in records { bytes.extend(sample) }
   bytes
 }
 

@@ -1,4 +1,4 @@
-// laser-sizer FILE
+// laser-sizer [--summary] FILE
 //
 // Prints an instrument file's samples as a table, and reports those that it refuses on standard
 // error. It holds only one record at a time.
@@ -7,18 +7,23 @@ must not panic
 import cli
 import io
 import system
-import ./header { Header }
+import ./header { Header, coarsest_phi, finest_phi }
 import ./record
 import ./report
 import ./rounding
+import ./summary
 
 // Prints a laser sizer's file as CSV, with a row for each sample and a column for each bin, in
 // hundredths of a percent. Refused samples are listed on standard error.
 data Options {
   file: cli.FileOrDash,  // the instrument file, or - for standard input
+  summary: Bool,  // print each sample's classes, percentiles and statistics in place of its bins
 }
 
 Options is cli.Cli { file as "FILE" }
+
+// What the table shows of each sample.
+type Columns = bins | summary
 
 // Why a run couldn't finish. Each case holds the message for the user.
 type Failure = bad_input(Text) | lost_output(Text)
@@ -51,23 +56,34 @@ fn print_record(
   file: Header,
   bytes: [u8],
   offset: Int,
+  columns: Columns,
   edit row: List<u8>,
   edit is_refusal_lost: Bool,
   print: fn([u8]) fails io.Error,
 ) -> Bool fails io.Error {
   require bytes.size == record.size(file.bin_count)
+  proved require columns is :bins or file.can_be_summarized()
   claim if succeeds { result == record.is_acceptable(bytes, file.bin_count) }
 
   // An accepted record's row is made from its own bytes.
-  claim if succeeds and result {
+  claim if succeeds and result and columns is :bins {
     any rounding.to_hundredths(_) returned hundredths {
       rounding.is_rounding(hundredths, record.weights_in(bytes, file.bin_count))
         and row == report.row_text(bytes.load_le32(0), hundredths)
     }
   }
 
+  claim if succeeds and result and columns is :summary {
+    any summary.summarize(given, weights) returned figures {
+      given == file
+        and weights == record.weights_in(bytes, file.bin_count)
+        and row == report.summary_row(bytes.load_le32(0), figures).bytes
+    }
+  }
+
   // A refused record gets no row, and one report, which has its number, its offset and the reason.
   claim before report.add_row(_, _, _) { record.is_acceptable(bytes, file.bin_count) }
+  claim before report.summary_row(_, _) { record.is_acceptable(bytes, file.bin_count) }
   claim if succeeds { Stderr.write.calls.size == Int(not result) }
   claim is_refusal_lost == (old is_refusal_lost or Stderr.write returned :failed(_))
   claim before Stderr.write(line) {
@@ -85,7 +101,11 @@ fn print_record(
   }
 
   row.clear()
-  report.add_row(edit row, number, rounding.to_hundredths(weights))
+  match columns {
+    :bins => report.add_row(edit row, number, rounding.to_hundredths(weights))
+    :summary => row.extend(report.summary_row(number, summary.summarize(file, weights)))
+  }
+
   print(row)
   true
 }
@@ -96,19 +116,21 @@ spec fn offset_of(file: Header, index: Int) -> Int { 16 + index * (4 + 2 * file.
 fn print_records(
   edit input: io.Reader,
   file: Header,
+  columns: Columns,
   edit is_refusal_lost: Bool,
   print: fn([u8]) fails io.Error,
 ) -> Bool fails Failure | io.Error {
   proved require input.position() == 16 and input.end == system.no_limit
+  proved require columns is :bins or file.can_be_summarized()
   claim never uses files except [files.read]
   claim never uses Stderr except [print_record]
 
   // Each record is taken once, in order, and its offset is where its bytes are in the input.
-  claim before print_record(given, _, offset, _, _, _) {
-    given == file and offset == offset_of(file, print_record.calls.size)
+  claim before print_record(given, _, offset, shown, _, _, _) {
+    given == file and shown == columns and offset == offset_of(file, print_record.calls.size)
   }
 
-  claim before print_record(_, bytes, offset, _, _, _) {
+  claim before print_record(_, bytes, offset, _, _, _, _) {
     every contents: List<u8> {
       if io.holds(old input.name, contents) { appears_at(contents, bytes, offset) }
     }
@@ -150,7 +172,7 @@ fn print_records(
     }
 
     bytes = input.buffered()[..size]
-    if not print_record(file, bytes, offset, edit row, edit is_refusal_lost, print) {
+    if not print_record(file, bytes, offset, columns, edit row, edit is_refusal_lost, print) {
       all_accepted = false
     }
 
@@ -165,20 +187,22 @@ fn run(options: Options) -> Bool fails Failure {
   claim never uses files except [files.read]
 
   // The records are read by the input's own header.
-  claim before print_records(input, file, _, _) {
+  claim before print_records(input, file, _, _, _) {
     every contents: List<u8> {
       if io.holds(input.name, contents) { file.is_read_from(contents) }
     }
   }
 
+  claim before print_records(_, _, columns, _, _) { (columns is :summary) == options.summary }
+
   // A run only succeeds after one pass over the records, and if nothing follows the last of them.
   claim print_records.calls.size <= 1
   claim if succeeds {
-    any print_records(_, _, _, _) returned all_accepted { result == all_accepted }
+    any print_records(_, _, _, _, _) returned all_accepted { result == all_accepted }
   }
 
   claim if succeeds {
-    every print_records(input, file, _, _) returned _ {
+    every print_records(input, file, _, _, _) returned _ {
       every contents: List<u8> {
         if io.holds(input.name, contents) { contents.size <= offset_of(file, file.record_count) }
       }
@@ -190,12 +214,26 @@ fn run(options: Options) -> Bool fails Failure {
 
   var input = io.reader_or_stdin(options.file.path()) catch e { fail :bad_input("{e}") }
   file = read_header(edit input)
+  if options.summary and not file.can_be_summarized() {
+    fail :bad_input("--summary needs bins within phi {coarsest_phi} to {finest_phi}")
+  }
+
+  columns: Columns = if options.summary { :summary } else { :bins }
   var all_accepted = true, is_refusal_lost = false, input_failure: Failure? = none
   io.with_stdout(print => {
-    print(report.heading(file))
+    match columns {
+      :bins => print(report.heading(file))
+      :summary => print(report.summary_heading)
+    }
 
     // If this closure failed, `with_stdout` wouldn't say whether the rows so far were written.
-    all_accepted = print_records(edit input, file, edit is_refusal_lost, print) catch Failure(e) {
+    all_accepted = print_records(
+      edit input,
+      file,
+      columns,
+      edit is_refusal_lost,
+      print,
+    ) catch Failure(e) {
       input_failure = e
       false
     }

@@ -1,7 +1,7 @@
 // These tests run the real main on a simulated machine.
 import system { FakeDisk }
 import server/scenarios { CommandResult, run_command, start_command, write_file }
-import ./instrument { infinity, minus_half, minus_zero, nan, one_half, quarter, zero }
+import ./instrument { infinity, minus_half, minus_zero, nan, one_half, quarter, smallest, zero }
 import ./model
 
 fn with_tool(scene: fn()) { scenarios.run(main, autostart: false, scene) }
@@ -82,6 +82,7 @@ test "a cut at any byte is reported, even after the file is opened" (cut_at: Lon
   _ = print_records(
     edit input,
     file,
+    :bins,
     edit is_refusal_lost,
     row => table.extend(row),
   ) catch Failure.bad_input(reason) {
@@ -235,5 +236,170 @@ test "the example in README.md" with scenarios {
   with_tool(() => {
     write_file("beach.lsz", beach)
     expect run_command("beach.lsz") == CommandResult { exit_code: 1, stdout, stderr }
+  })
+}
+
+const summary_heading = "sample,total,gravel,sand,silt,clay,D10 um,D50 um,D90 um,mean phi,"
+  + "sorting phi,skewness,kurtosis\n"
+
+// A file whose samples are numbered from 1. The edge and the width are in whole phi.
+fn samples_from(first_edge: i32, bin_width: u16, samples: [List<u16>]) -> List<u8> {
+  records = List.filled_by(samples.size, index => instrument.record(u32(index + 1), samples[index]))
+  instrument.file_with_bins(first_edge * 10_000, bin_width * 10_000, u16(samples[0].size), records)
+}
+
+fn expect_summary(input: [u8], rows: Str, exit_code: u8 = 0, stderr: Str = "") {
+  expected = CommandResult { exit_code, stdout: summary_heading + rows, stderr }
+  with_tool(() => {
+    write_file("in", input)
+    expect run_command("--summary in") == expected
+    expect run_command("in --summary") == expected
+    expect run_command("--summary -", input: input) == expected
+  })
+}
+
+test "--summary prints classes, sizes and statistics in place of the bins" with scenarios {
+  input = samples_from(0, 1, [
+    [0x2e66, 0x3266, 0x3666, 0x3266, 0x2e66, 0, 0, 0, 0, 0],
+    [0, 0x2800, 0x2c00, 0x3400, 0x3400, 0x3000, 0x3000, 0x2c00, 0x2c00, 0x2800],
+    [0, 0, 0, 0, 0, 0, 0, 0, 0x3c00, 0],
+  ])
+  rows = """
+    1,1.000,0,9000,1000,0,62.500,176.777,500.000,2.500,1.206,0.000,1.093
+    2,1.000,0,3438,5625,937,4.187,40.526,122.853,4.953,1.896,0.270,0.999
+    3,1.000,0,0,0,10000,2.093,2.762,3.645,8.500,0.306,0.000,0.738
+
+    """
+  expect_summary(input, rows)
+}
+
+test "a summary splits the bins that straddle classes" with scenarios {
+  input = samples_from(0, 3, [
+    [instrument.one, zero, zero],
+    [zero, instrument.one, zero],
+    [quarter, quarter, quarter],
+    [zero, one_half, one_half],
+  ])
+  rows = """
+    1,1.000,0,10000,0,0,153.893,353.553,812.252,1.500,0.919,0.000,0.738
+    2,1.000,0,3333,6667,0,19.237,44.194,101.532,4.500,0.919,0.000,0.738
+    3,0.750,0,4445,4444,1111,3.645,44.194,535.887,4.500,2.757,0.000,0.738
+    4,1.000,0,1667,6667,1666,2.960,15.625,82.469,6.000,1.838,0.000,0.738
+
+    """
+  expect_summary(input, rows)
+}
+
+test "a summary's percentiles take the middle of a run of empty bins" with scenarios {
+  input = samples_from(1, 1, [
+    [one_half, zero, zero, zero, one_half],
+    [quarter, zero, quarter, zero, one_half],
+    [instrument.one, zero, zero, 0x4400, 0x4500],
+  ])
+  rows = """
+    1,1.000,0,5000,5000,0,17.948,88.388,435.275,3.500,1.817,0.000,0.492
+    2,1.000,0,5000,5000,0,17.948,44.194,378.929,3.940,1.722,-0.410,0.642
+    3,10.000,0,1000,9000,0,17.948,31.250,125.000,4.943,1.049,-0.351,1.603
+
+    """
+  expect_summary(input, rows)
+}
+
+test "a summary's total is the sum of the fractions as stored" with scenarios {
+  input = samples_from(2, 3, [
+    [quarter, quarter, quarter],
+    [0x7400, quarter, quarter],
+    [smallest, smallest, smallest],
+    [0x2800, zero, 0x2800],
+  ])
+  rows = """
+    1,0.750,0,2222,4445,3333,0.911,11.049,133.972,6.500,2.757,0.000,0.738
+    2,16384.500,0,6667,3333,0,38.471,88.386,203.062,3.500,0.919,0.000,0.738
+    3,0.000,0,2222,4445,3333,0.911,11.049,133.972,6.500,2.757,0.000,0.738
+    4,0.063,0,3333,1667,5000,0.740,11.049,164.938,6.500,3.043,0.000,0.574
+
+    """
+  expect_summary(input, rows)
+}
+
+test "a summary leaves out refused samples, and reports them" with scenarios {
+  input =
+    samples_from(3, 1, [[one_half, one_half], [one_half, nan], [zero, zero], [quarter, 0x3a00]])
+  rows = """
+    1,1.000,0,5000,5000,0,35.897,62.500,108.819,4.000,0.613,0.000,0.738
+    4,1.000,0,2500,7500,0,34.276,49.606,94.732,4.253,0.549,-0.258,1.066
+
+    """
+  stderr = """
+    refused sample 2 at byte 24: the fraction for phi 4 to 5 is NaN
+    refused sample 3 at byte 32: all of its fractions are zero
+
+    """
+  expect_summary(input, rows, 1, stderr)
+}
+
+test "a summary of a file that's cut short keeps its whole records" with scenarios {
+  input = samples_from(2, 3, [[0, 0, 0, 0, 0, instrument.one], List.filled(6, instrument.one)])
+  expect_summary(
+    input[..45],
+    "1,1.000,0,0,0,10000,0.001,0.003,0.006,18.500,0.919,0.000,0.738\n",
+    2,
+    "laser-sizer: the file is cut short: record 2 of 2, at byte 32, has 13 of its 16 bytes\n",
+  )
+}
+
+test "a summary of no records has only a heading" with scenarios {
+  expect_summary(instrument.file(3, []), "")
+}
+
+const out_of_range = "--summary needs bins within phi -12 to 20"
+
+test "only a summary needs bins within phi -12 to 20" with scenarios {
+  stdout = """
+    sample,phi 2 to 5,phi 5 to 8,phi 8 to 11,phi 11 to 14,phi 14 to 17,phi 17 to 20,phi 20 to 23
+    1,5000,0,0,0,0,0,5000
+
+    """
+  with_tool(() => {
+    write_file("in", samples_from(2, 3, [[instrument.one, 0, 0, 0, 0, 0, instrument.one]]))
+    expect run_command("--summary in") == bad_input(out_of_range)
+    expect run_command("in") == CommandResult { stdout }
+  })
+}
+
+test "bins out of range stop a summary even if they're empty, or there are no records"
+    with scenarios {
+  first_edge = i32(each(-120_001, 170_001))
+  records = [instrument.record(1, [zero, quarter, zero])]
+  input = instrument.file_with_bins(first_edge, 10_000, 3, records[..each(0, 1)])
+  with_tool(() => {
+    expect run_command("--summary -", input: input) == bad_input(out_of_range)
+  })
+}
+
+type Damage = intact | cut_by(u8) | extra_byte
+
+fn first_column(table: Str) -> List<Text> { table.lines().map(line => Text(line.cut(',').0)) }
+
+test "a summary has the bin table's samples, messages and exit code" (
+  samples: List<(u32, [Fraction; 3])>,
+  damage: Damage,
+) with scenarios {
+  records = samples.map(((number, sample)) => {
+    instrument.record(number, sample.map(fraction => fraction.bits()))
+  })
+
+  var input = instrument.file(3, records)
+  match damage {
+    :intact => {}
+    :cut_by(count) => input.truncate(max(input.size - count, 0))
+    :extra_byte => input.push(0)
+  }
+
+  with_tool(() => {
+    bins = run_command("-", input: input)
+    summaries = run_command("--summary -", input: input)
+    expect first_column(summaries.stdout) == first_column(bins.stdout)
+    expect summaries.stderr == bins.stderr and summaries.exit_code == bins.exit_code
   })
 }
