@@ -22,6 +22,11 @@ if [ -c /dev/full ]; then
     "$PROGRAM" "$file" > /dev/full 2> err || code=$?
     [ "$code" = 3 ]
     grep -q 'the table is incomplete' err
+
+    code=0
+    "$PROGRAM" --summary "$file" > /dev/full 2> err || code=$?
+    [ "$code" = 3 ]
+    grep -q 'the table is incomplete' err
   done
 fi
 
@@ -33,10 +38,15 @@ cat refusal_first in > long
 if [ -c /dev/full ]; then
   for file in short long refusal_first; do
     code=0
+    "$PROGRAM" --summary "$file" > summary 2> /dev/full || code=$?
+    [ "$code" = 3 ]
+
+    code=0
     "$PROGRAM" "$file" > out 2> /dev/full || code=$?
     [ "$code" = 3 ]
   done
   printf 'sample,phi -1 to 0,phi 0 to 1,phi 1 to 2\n7,3334,3333,3333\n' | diff - out
+  grep -q '^7,0.750,' summary
 fi
 
 # When both go to one place, the rows and the refusals stay in the file's order.
