@@ -1,4 +1,6 @@
 // Divides a sample among gravel, sand, silt and clay.
+part proofs/classes
+
 import ./header { Header, coarsest_phi, finest_phi, one_phi }
 import ./rounding { Weight, is_rounding }
 
@@ -19,9 +21,10 @@ pub spec fn amounts(file: Header, weights: [Int]) -> [Int] {
 }
 
 spec fn coarser_than(file: Header, weights: [Int], phi: Int) -> Int {
-  range_list(0, weights.size).sum(bin => {
-    weights[bin] * min(max(phi - file.edge_at(bin), 0), file.bin_width)
-  })
+  weight = weights.last() else return 0
+  bin = weights.size - 1
+  width_coarser = min(max(phi - file.edge_at(bin), 0), file.bin_width)
+  coarser_than(file, weights[..bin], phi) + weight * width_coarser
 }
 
 // Returns each class's share of the sample, in hundredths of a percent.
@@ -29,15 +32,28 @@ pub fn to_hundredths(file: Header, weights: [Weight]) -> List<Int> {
   proved require file.can_be_summarized() and weights.size == file.bin_count and weights.sum() > 0
   claim is_rounding(result, amounts(file, weights))
 
-  rounding.wide_to_hundredths(Class.all.map(class => amount_in(class, file, weights)))
+  by_class = Class.all.map(class => amount_in(class, file, weights))
+  proof all_is_in_range(file, weights)
+  prove by_class == amounts(file, weights)
+  prove by_class.sum() == weights.sum() * file.bin_width
+  rounding.wide_to_hundredths(by_class)
 }
 
 // Adds up each bin's weight times the part of its width that lies in the class.
 fn amount_in(class: Class, file: Header, weights: [Weight]) -> Int {
   proved require file.can_be_summarized() and weights.size == file.bin_count
+  claim result >= 0
+  claim result
+    == coarser_than(file, weights, class.fine * one_phi)
+      - coarser_than(file, weights, class.coarse * one_phi)
 
   var amount = 0
   for bin, weight in weights {
+    invariant 0 <= amount <= (file.edge_at(bin) - file.first_edge) << 40
+    invariant amount
+      == coarser_than(file, weights[..bin], class.fine * one_phi)
+        - coarser_than(file, weights[..bin], class.coarse * one_phi)
+
     coarse = max(file.edge(u16(bin)), class.coarse * one_phi)
     fine = min(file.edge(u16(bin + 1)), class.fine * one_phi)
     if coarse < fine { amount += weight * (fine - coarse) }

@@ -1,4 +1,6 @@
 // Finds the exact phi at which some percentage of a sample is coarser.
+part proofs/percentiles
+
 import ./header { Header, one_phi }
 import ./rounding { Weight }
 
@@ -7,33 +9,116 @@ pub type Percent = Int where 0 < it < 100
 // It's `numerator / denominator` phi.
 pub data ExactPhi { numerator: i128, denominator: i128 } where denominator > 0
 
+pub spec fn ExactPhi.is_below(self, other: ExactPhi) -> Bool {
+  @numerator * other.denominator < other.numerator * @denominator
+}
+
+// Exactly `percent` of the sample is coarser than `phi`.
+pub spec fn is_percentile(phi: ExactPhi, file: Header, weights: [Int], percent: Int) -> Bool {
+  100 * coarser_than(file, weights, phi)
+    == percent * weights.sum() * file.bin_width * phi.denominator
+}
+
+// Adds up each bin's weight times the part of its width that's coarser than `phi`. Widths are
+// multiplied by phi's denominator, to keep them whole.
+spec fn coarser_than(file: Header, weights: [Int], phi: ExactPhi) -> Int {
+  weight = weights.last() else return 0
+  bin = weights.size - 1
+  coarser_than(file, weights[..bin], phi) + weight * width_coarser(file, bin, phi)
+}
+
+spec fn width_coarser(file: Header, bin: Int, phi: ExactPhi) -> Int {
+  past_edge = 10_000 * phi.numerator - file.edge_at(bin) * phi.denominator
+  min(max(past_edge, 0), file.bin_width * phi.denominator)
+}
+
+// The bins in `from..to` are a whole run of empty ones, or of none, and `percent` comes before it.
+spec fn is_run_at(weights: [Int], from: Int, to: Int, percent: Int) -> Bool {
+  0 < from <= to < weights.size
+    and weights[from - 1] > 0
+    and weights[to] > 0
+    and (every bin in from..to { weights[bin] == 0 })
+    and 100 * weights[..from].sum() == percent * weights.sum()
+}
+
 // Returns the phi at which `percent` of the sample is coarser. If that's so all across a run of
 // empty bins, it's the middle of the run.
 pub fn find(file: Header, weights: [Weight], total: Int, percent: Percent) -> ExactPhi {
   proved require file.can_be_summarized() and weights.size == file.bin_count
   proved require total == weights.sum() and total > 0
+  claim is_percentile(result, file, weights, percent)
+  claim every from in 0..weights.size {
+    every to in 0..weights.size {
+      if is_run_at(weights, from, to, percent) {
+        20_000 * result.numerator == (file.edge_at(from) + file.edge_at(to)) * result.denominator
+      }
+    }
+  }
 
   // Amounts are in hundredths of a weight, so that any percentage of the total is a whole number.
   var bin = 0, wanted = percent * total
   while wanted > 100 * weights[bin] {
+    invariant 0 <= bin < weights.size
+    invariant wanted > 0 and wanted == percent * total - 100 * weights[..bin].sum()
+
     wanted -= 100 * weights[bin]
     bin += 1
   }
 
   in_bin = 100 * weights[bin]
+  proof sums_grow(weights, bin)
+  proof sums_grow(weights, bin + 1)
   if wanted < in_bin {
-    return ExactPhi {
+    phi = ExactPhi {
       numerator: i128(file.edge(u16(bin))) * in_bin + i128(file.bin_width) * wanted,
       denominator: i128(in_bin) * one_phi,
     }
+
+    proof inside_bin(file, weights, phi, bin, wanted, percent)
+    return phi
   }
 
   // It's reached just as this bin ends, and holds until the next bin that isn't empty.
   var next = bin + 1
-  while weights[next] == 0 { next += 1 }
-  ExactPhi { numerator: file.edge(u16(bin + 1)) + file.edge(u16(next)), denominator: 2 * one_phi }
+  while weights[next] == 0 {
+    invariant bin < next < weights.size and weights[..next].sum() == weights[..bin + 1].sum()
+    invariant every between in bin + 1..next { weights[between] == 0 }
+
+    next += 1
+  }
+
+  middle = ExactPhi {
+    numerator: file.edge(u16(bin + 1)) + file.edge(u16(next)),
+    denominator: 2 * one_phi,
+  }
+
+  proof inside_run(file, weights, middle, bin + 1, next)
+  middle
 }
 
 // The size at this phi, in micrometres. It's the only figure that isn't worked out exactly. Its
 // error is a few parts in 10^15, or under 10^-7 at the largest size.
 pub fn ExactPhi.micrometres(self) -> F64 { 1000.0 / (F64(@numerator) / F64(@denominator)).exp2() }
+
+// A larger percentage is always at a larger phi, which is a smaller size.
+pub proof fn are_in_order(
+  file: Header,
+  weights: [Int],
+  low: ExactPhi,
+  low_percent: Int,
+  high: ExactPhi,
+  high_percent: Int,
+) {
+  require weights.sum() > 0 and every weight in weights { weight >= 0 }
+  require is_percentile(low, file, weights, low_percent)
+  require is_percentile(high, file, weights, high_percent)
+  require low_percent < high_percent
+  claim low.is_below(high)
+
+  if not low.is_below(high) {
+    amount_grows(file, weights, high, low)
+    scale = weights.sum() * file.bin_width * low.denominator * high.denominator
+    prove scale > 0
+    scaling_keeps_order(low_percent, high_percent, scale)
+  }
+}

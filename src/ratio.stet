@@ -14,6 +14,10 @@ pub fn Ratio.new(numerator: i128, denominator: i128) -> Ratio {
 
 pub spec fn Ratio.is_positive(self) -> Bool { @numerator.value() > 0 }
 
+pub spec fn Ratio.is_below(self, other: Ratio) -> Bool {
+  @numerator.value() * other.denominator.value() < other.numerator.value() * @denominator.value()
+}
+
 pub fn Ratio.plus(self, other: Ratio) -> Ratio {
   Ratio {
     numerator: @numerator.mul(other.denominator).add(other.numerator.mul(@denominator)),
@@ -22,6 +26,8 @@ pub fn Ratio.plus(self, other: Ratio) -> Ratio {
 }
 
 pub fn Ratio.minus(self, other: Ratio) -> Ratio {
+  claim result.is_positive() == other.is_below(self)
+
   Ratio {
     numerator: @numerator.mul(other.denominator).sub(other.numerator.mul(@denominator)),
     denominator: @denominator.mul(other.denominator),

@@ -24,8 +24,9 @@ pub fn decode(record: [u8], bin_count: u16) -> List<Weight> fails Refusal {
 
   // A record is accepted exactly when none of its fractions has a flaw, and one is above zero.
   claim succeeds == is_acceptable(record, bin_count)
+  claim if succeeds { result == weights_in(record, bin_count) }
   claim if succeeds {
-    result == weights_in(record, bin_count) and result.any(weight => weight > 0)
+    result.size == bin_count and result.any(weight => weight > 0)
   }
 
   claim if fails refusal { is_reason(refusal, record, bin_count) }

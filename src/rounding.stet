@@ -102,11 +102,50 @@ pub fn wide_to_hundredths(weights: [Int]) -> List<Int> {
   claim is_rounding(result, weights)
 
   total = weights.sum()
-  var hundredths = weights.map(weight => Int(i128(weight) * whole / total))
-  remainders = weights.map(weight => Int(i128(weight) * whole % total))
-  spare = whole - hundredths.sum()
-  hand_out(edit hundredths, remainders, spare, find_cutoff(remainders, spare, total))
+  var hundredths = List.filled(weights.size, 0), remainders = List.filled(weights.size, 0)
+  spare = round_wide_down(weights, total, edit hundredths, edit remainders)
+  proof enough_remainders(remainders, spare, total)
+  cutoff = find_cutoff(remainders, spare, total)
+  hand_out(edit hundredths, remainders, spare, cutoff)
+  prove every a in 0..weights.size {
+    every b in 0..weights.size {
+      if weights[a] > weights[b] { hundredths[a] >= hundredths[b] }
+    }
+  } by {
+    fuller_bin_ranks_higher(weights[a], weights[b], total)
+  }
+
   hundredths
+}
+
+// Does what `round_down` does, by dividing in 128 bits.
+inline fn round_wide_down(
+  weights: [Int],
+  total: Int,
+  edit floors: [Int],
+  edit remainders: [Int],
+) -> Int {
+  proved require total == weights.sum() and total > 0 and every weight in weights { weight >= 0 }
+  proved require floors.size == weights.size and remainders.size == weights.size
+  claim every bin, weight in weights {
+    floors[bin] == floor_share(weight, total) and remainders[bin] == remainder_of(weight, total)
+  }
+
+  claim result == whole - floors.sum()
+  claim remainders.sum() == result * total
+  claim every floor in floors { floor <= whole }
+
+  var spare = whole
+  for bin, weight in weights {
+    invariant (whole - spare) * total + remainders[..bin].sum() == whole * weights[..bin].sum()
+
+    scaled = i128(weight) * whole
+    floors[bin] = Int(scaled / total)
+    remainders[bin] = Int(scaled % total)
+    spare -= floors[bin]
+  }
+
+  spare
 }
 
 // Sets each bin's floor and remainder, and returns how many hundredths the floors leave spare.
@@ -182,6 +221,7 @@ inline fn find_cutoff(remainders: [Int], spare: Int, total: Int) -> Int {
 // it.
 inline fn hand_out(edit hundredths: [Int], remainders: [Int], spare: Int, cutoff: Int) {
   proved require hundredths.size == remainders.size
+  proved require every share in hundredths { share <= whole }
   proved require remainders.count(remainder => remainder > cutoff) <= spare
   proved require remainders.count(remainder => remainder >= cutoff) >= spare
   claim hundredths.sum() == (old hundredths).sum() + spare

@@ -62,7 +62,7 @@ test "the sizes are in order" (bins: Bins, first_edge: FirstEdge, width: Width) 
   weights = weights_of(bins)
   if weights.sum() == 0 { return }
   summary = summarize(instrument.bins(first_edge, width, weights.size), weights)
-  expect summary.d10 < summary.d50 < summary.d90
+  expect summary.d10.micrometres() < summary.d50.micrometres() < summary.d90.micrometres()
 }
 
 // The sizes are closest when the whole sample is in one bin of the least width.
