@@ -32,11 +32,20 @@ pub fn to_hundredths(file: Header, weights: [Weight]) -> List<Int> {
   proved require file.can_be_summarized() and weights.size == file.bin_count and weights.sum() > 0
   claim is_rounding(result, amounts(file, weights))
 
+  rounding.wide_to_hundredths(measure(file, weights))
+}
+
+fn measure(file: Header, weights: [Weight]) -> List<Int> {
+  proved require file.can_be_summarized() and weights.size == file.bin_count and weights.sum() > 0
+  claim result == amounts(file, weights)
+  claim result.size == 4 and every amount in result { amount >= 0 }
+  claim 0 < result.sum() <= Int.max_value()
+
   by_class = Class.all.map(class => amount_in(class, file, weights))
   proof all_is_in_range(file, weights)
   prove by_class == amounts(file, weights)
   prove by_class.sum() == weights.sum() * file.bin_width
-  rounding.wide_to_hundredths(by_class)
+  by_class
 }
 
 // Adds up each bin's weight times the part of its width that lies in the class.
@@ -60,4 +69,20 @@ fn amount_in(class: Class, file: Header, weights: [Weight]) -> Int {
   }
 
   amount
+}
+
+pub proof fn ignore_empty_ends(file: Header, weights: [Weight], wider: Header, padded: [Weight]) {
+  require file.is_widened(weights, wider, padded)
+  require file.can_be_summarized() and wider.can_be_summarized()
+  require weights.size == file.bin_count and weights.sum() > 0
+  claim to_hundredths(wider, padded) == to_hundredths(file, weights)
+
+  prove every phi: Int {
+    coarser_than(wider, padded, phi) == coarser_than(file, weights, phi)
+  } by {
+    empty_bin_adds_nothing(file, weights, wider, phi)
+  }
+
+  prove amounts(wider, padded) == amounts(file, weights)
+  prove measure(wider, padded) == measure(file, weights)
 }

@@ -41,12 +41,32 @@ spec fn is_run_at(weights: [Int], from: Int, to: Int, percent: Int) -> Bool {
     and 100 * weights[..from].sum() == percent * weights.sum()
 }
 
+// The very numerator and denominator that `find` gives, since a size is worked out from those.
+pub spec fn terms(edge: Int, width: Int, weights: [Int], wanted: Int) -> (Int, Int) {
+  weight = weights.first() else return (0, 0)
+  if wanted > 100 * weight {
+    return terms(edge + width, width, weights[1..], wanted - 100 * weight)
+  }
+
+  if wanted < 100 * weight {
+    return (edge * 100 * weight + width * wanted, 1_000_000 * weight)
+  }
+
+  (edge + width + first_filled_edge(edge + width, width, weights[1..]), 20_000)
+}
+
+spec fn first_filled_edge(edge: Int, width: Int, weights: [Int]) -> Int {
+  if weights.first() == 0 { first_filled_edge(edge + width, width, weights[1..]) } else { edge }
+}
+
 // Returns the phi at which `percent` of the sample is coarser. If that's so all across a run of
 // empty bins, it's the middle of the run.
 pub fn find(file: Header, weights: [Weight], total: Int, percent: Percent) -> ExactPhi {
   proved require file.can_be_summarized() and weights.size == file.bin_count
   proved require total == weights.sum() and total > 0
   claim is_percentile(result, file, weights, percent)
+  claim (result.numerator, result.denominator)
+    == terms(file.first_edge, file.bin_width, weights, percent * total)
   claim every from in 0..weights.size {
     every to in 0..weights.size {
       if is_run_at(weights, from, to, percent) {
@@ -60,6 +80,8 @@ pub fn find(file: Header, weights: [Weight], total: Int, percent: Percent) -> Ex
   while wanted > 100 * weights[bin] {
     invariant 0 <= bin < weights.size
     invariant wanted > 0 and wanted == percent * total - 100 * weights[..bin].sum()
+    invariant terms(file.first_edge, file.bin_width, weights, percent * total)
+      == terms(file.edge_at(bin), file.bin_width, weights[bin..], wanted)
 
     wanted -= 100 * weights[bin]
     bin += 1
@@ -83,6 +105,8 @@ pub fn find(file: Header, weights: [Weight], total: Int, percent: Percent) -> Ex
   while weights[next] == 0 {
     invariant bin < next < weights.size and weights[..next].sum() == weights[..bin + 1].sum()
     invariant every between in bin + 1..next { weights[between] == 0 }
+    invariant first_filled_edge(file.edge_at(bin + 1), file.bin_width, weights[bin + 1..])
+      == first_filled_edge(file.edge_at(next), file.bin_width, weights[next..])
 
     next += 1
   }
@@ -120,5 +144,20 @@ pub proof fn are_in_order(
     scale = weights.sum() * file.bin_width * low.denominator * high.denominator
     prove scale > 0
     scaling_keeps_order(low_percent, high_percent, scale)
+  }
+}
+
+pub proof fn ignore_empty_ends(edge: Int, width: Int, weights: [Int], wanted: Int) {
+  require 0 < wanted < 100 * weights.sum()
+  claim terms(edge - width, width, [0] + weights, wanted) == terms(edge, width, weights, wanted)
+  claim terms(edge, width, weights + [0], wanted) == terms(edge, width, weights, wanted)
+
+  prove ([0] + weights)[1..] == weights
+  prove (weights + [0])[1..] == weights[1..] + [0]
+
+  if wanted > 100 * weights[0] {
+    ignore_empty_ends(edge + width, width, weights[1..], wanted - 100 * weights[0])
+  } else if wanted == 100 * weights[0] {
+    run_ends_before_last(edge + width, width, weights[1..])
   }
 }

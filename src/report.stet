@@ -72,14 +72,11 @@ pub const summary_heading = "sample,total,gravel,sand,silt,clay,D10 um,D50 um,D9
   + "mean phi,sorting phi,skewness,kurtosis\n"
 
 pub fn summary_row(sample_number: u32, summary: Summary) -> Text {
-  var line = "{sample_number},{summary.total.three_decimals()}"
+  var line = "{sample_number},{summary.total().three_decimals()}"
   for share in summary.classes { line.add(",{share}") }
-  for phi in [summary.d10, summary.d50, summary.d90] {
-    line.add(",{phi.micrometres().to_fixed(3)}")
-  }
-
-  line.add(",{summary.mean.three_decimals()},{summary.sorting.three_decimals()}")
-  line.add(",{summary.skewness.three_decimals()},{summary.kurtosis.three_decimals()}\n")
+  for size in summary.sizes() { line.add(",{size.to_fixed(3)}") }
+  line.add(",{summary.mean().three_decimals()},{summary.sorting().three_decimals()}")
+  line.add(",{summary.skewness().three_decimals()},{summary.kurtosis().three_decimals()}\n")
   line
 }
 

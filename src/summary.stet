@@ -1,84 +1,142 @@
 // Sums a sample up as its total, its classes, three sizes, and Folk and Ward's statistics.
 import ./classes
 import ./header { Header }
-import ./percentiles { ExactPhi, Percent, is_percentile }
+import ./percentiles { ExactPhi, Percent }
 import ./ratio { Ratio }
-import ./rounding { Weight, is_rounding }
+import ./rounding { Weight }
 
-// Only the classes are rounded. The other figures are rounded when they're written.
-pub data Summary {
-  total: Ratio,
-  classes: List<Int>,  // gravel, sand, silt and clay, in hundredths of a percent
+// All that a sample's row is made from. Only the classes are rounded.
+pub type Summary {
+  total_weight: Int,
+  pub readonly classes: List<Int>,  // gravel, sand, silt and clay, in hundredths of a percent
+  p5: ExactPhi,
+  p10: ExactPhi,
+  p16: ExactPhi,
+  p25: ExactPhi,
+  p50: ExactPhi,
+  p75: ExactPhi,
+  p84: ExactPhi,
+  p90: ExactPhi,
+  p95: ExactPhi,
+}
+  // D90's phi is below D50's, and that's below D10's.
+  claim @p10.is_below(@p50) and @p50.is_below(@p90)
 
-  // Each size is held as its phi.
-  d10: ExactPhi,
-  d50: ExactPhi,
-  d90: ExactPhi,
+  // No statistic divides by zero.
+  claim @p5.is_below(@p95) and @p16.is_below(@p84) and @p25.is_below(@p75)
 
-  mean: Ratio,
-  sorting: Ratio,
-  skewness: Ratio,
-  kurtosis: Ratio,
+pub fn summarize(file: Header, weights: [Weight]) -> Summary {
+  proved require file.can_be_summarized() and weights.size == file.bin_count
+  proved require weights.any(weight => weight > 0)
+  claim result.total_weight == weights.sum()
+
+  // Each other part is just what these calls give, whose own claims say the rest.
+  claim result.classes == classes.to_hundredths(file, weights)
+  claim result.p5 == percentiles.find(file, weights, weights.sum(), 5)
+  claim result.p10 == percentiles.find(file, weights, weights.sum(), 10)
+  claim result.p16 == percentiles.find(file, weights, weights.sum(), 16)
+  claim result.p25 == percentiles.find(file, weights, weights.sum(), 25)
+  claim result.p50 == percentiles.find(file, weights, weights.sum(), 50)
+  claim result.p75 == percentiles.find(file, weights, weights.sum(), 75)
+  claim result.p84 == percentiles.find(file, weights, weights.sum(), 84)
+  claim result.p90 == percentiles.find(file, weights, weights.sum(), 90)
+  claim result.p95 == percentiles.find(file, weights, weights.sum(), 95)
+
+  var total = 0
+  for weight in weights { total += weight }
+
+  p5 = percentiles.find(file, weights, total, 5)
+  p10 = percentiles.find(file, weights, total, 10)
+  p16 = percentiles.find(file, weights, total, 16)
+  p25 = percentiles.find(file, weights, total, 25)
+  p50 = percentiles.find(file, weights, total, 50)
+  p75 = percentiles.find(file, weights, total, 75)
+  p84 = percentiles.find(file, weights, total, 84)
+  p90 = percentiles.find(file, weights, total, 90)
+  p95 = percentiles.find(file, weights, total, 95)
+  proof percentiles.are_in_order(file, weights, p10, 10, p50, 50)
+  proof percentiles.are_in_order(file, weights, p50, 50, p90, 90)
+  proof percentiles.are_in_order(file, weights, p5, 5, p95, 95)
+  proof percentiles.are_in_order(file, weights, p16, 16, p84, 84)
+  proof percentiles.are_in_order(file, weights, p25, 25, p75, 75)
+
+  Summary {
+    total_weight: total,
+    classes: classes.to_hundredths(file, weights),
+    p5,
+    p10,
+    p16,
+    p25,
+    p50,
+    p75,
+    p84,
+    p90,
+    p95,
+  }
 }
 
 // The weight of a fraction of 1.
 const unit_weight = 1 << 24
 
-pub fn summarize(file: Header, weights: [Weight]) -> Summary {
-  proved require file.can_be_summarized() and weights.size == file.bin_count
-  proved require weights.any(weight => weight > 0)
-  claim is_rounding(result.classes, classes.amounts(file, weights))
+pub fn Summary.total(self) -> Ratio { Ratio(@total_weight, unit_weight) }
 
-  // A size says how much is finer, and a percentile how much is coarser.
-  claim is_percentile(result.d10, file, weights, 90)
-  claim is_percentile(result.d50, file, weights, 50)
-  claim is_percentile(result.d90, file, weights, 10)
-  claim result.d90.is_below(result.d50) and result.d50.is_below(result.d10)
-
-  var total = 0
-  for weight in weights { total += weight }
-
-  (p5, p95) = tails(file, weights, total, 5)
-  (p16, p84) = tails(file, weights, total, 16)
-  (p25, p75) = tails(file, weights, total, 25)
-  d10 = percentiles.find(file, weights, total, 90)
-  d50 = percentiles.find(file, weights, total, 50)
-  d90 = percentiles.find(file, weights, total, 10)
-  p50 = to_ratio(d50)
-  proof percentiles.are_in_order(file, weights, d90, 10, d50, 50)
-  proof percentiles.are_in_order(file, weights, d50, 50, d10, 90)
-
-  Summary {
-    total: Ratio(total, unit_weight),
-    classes: classes.to_hundredths(file, weights),
-    d10,
-    d50,
-    d90,
-    mean: p16.plus(p50).plus(p84).over(Ratio(3, 1)),
-    sorting: p84.minus(p16).over(Ratio(4, 1)).plus(p95.minus(p5).over(Ratio(66, 10))),
-    skewness: skew(p16, p50, p84).plus(skew(p5, p50, p95)).over(Ratio(2, 1)),
-    kurtosis: p95.minus(p5).over(p75.minus(p25)).over(Ratio(244, 100)),
-  }
+// D10, D50 and D90, in micrometres. A size says how much is finer, and a percentile how much is
+// coarser.
+pub fn Summary.sizes(self) -> [F64; 3] {
+  [@p90.micrometres(), @p50.micrometres(), @p10.micrometres()]
 }
 
-// Returns the percentiles that cut `percent` off each end. They never meet, so a statistic can
-// divide by their difference.
-fn tails(file: Header, weights: [Weight], total: Int, percent: Percent) -> (Ratio, Ratio) {
-  proved require file.can_be_summarized() and weights.size == file.bin_count
-  proved require total == weights.sum() and total > 0 and percent < 50
-  claim result.0.is_below(result.1)
+pub fn Summary.mean(self) -> Ratio {
+  to_ratio(@p16).plus(to_ratio(@p50)).plus(to_ratio(@p84)).over(Ratio(3, 1))
+}
 
-  coarse = percentiles.find(file, weights, total, percent)
-  fine = percentiles.find(file, weights, total, 100 - percent)
-  proof percentiles.are_in_order(file, weights, coarse, percent, fine, 100 - percent)
-  (to_ratio(coarse), to_ratio(fine))
+pub fn Summary.sorting(self) -> Ratio {
+  span(@p16, @p84).over(Ratio(4, 1)).plus(span(@p5, @p95).over(Ratio(66, 10)))
+}
+
+pub fn Summary.skewness(self) -> Ratio {
+  skew(@p16, @p50, @p84).plus(skew(@p5, @p50, @p95)).over(Ratio(2, 1))
+}
+
+pub fn Summary.kurtosis(self) -> Ratio {
+  span(@p5, @p95).over(span(@p25, @p75)).over(Ratio(244, 100))
+}
+
+// (coarse + fine - 2 median) / (fine - coarse)
+fn skew(coarse: ExactPhi, median: ExactPhi, fine: ExactPhi) -> Ratio {
+  proved require coarse.is_below(fine)
+
+  span(median, fine).minus(span(coarse, median)).over(span(coarse, fine))
+}
+
+fn span(coarse: ExactPhi, fine: ExactPhi) -> Ratio {
+  claim result.is_positive() == coarse.is_below(fine)
+
+  to_ratio(fine).minus(to_ratio(coarse))
 }
 
 fn to_ratio(phi: ExactPhi) -> Ratio { Ratio(phi.numerator, phi.denominator) }
 
-// (coarse + fine - 2 median) / (fine - coarse)
-fn skew(coarse: Ratio, median: Ratio, fine: Ratio) -> Ratio {
-  proved require coarse.is_below(fine)
+// An empty bin at either end changes nothing, and so nor does any number of them.
+pub proof fn empty_ends_change_nothing(
+  file: Header,
+  weights: [Weight],
+  wider: Header,
+  padded: [Weight],
+) {
+  require file.can_be_summarized() and wider.can_be_summarized()
+  require weights.size == file.bin_count and weights.any(weight => weight > 0)
+  require file.is_widened(weights, wider, padded)
+  claim summarize(wider, padded) == summarize(file, weights)
 
-  coarse.plus(fine).minus(median).minus(median).over(fine.minus(coarse))
+  total = weights.sum()
+  prove padded.sum() == total and total > 0
+  classes.ignore_empty_ends(file, weights, wider, padded)
+  prove classes.to_hundredths(wider, padded) == classes.to_hundredths(file, weights)
+  prove every percent: Percent {
+    percentiles.find(wider, padded, total, percent)
+      == percentiles.find(file, weights, total, percent)
+  } by {
+    percentiles.ignore_empty_ends(file.first_edge, file.bin_width, weights, percent * total)
+  }
 }

@@ -14,7 +14,7 @@ test "the ticket's example" {
 }
 
 fn mean(first_edge: Int, bin_width: Int, weights: [Weight]) -> Text {
-  summarize(instrument.bins(first_edge, bin_width, weights.size), weights).mean.three_decimals()
+  summarize(instrument.bins(first_edge, bin_width, weights.size), weights).mean().three_decimals()
 }
 
 test "a statistic that's exactly at a half goes away from zero" {
@@ -61,15 +61,14 @@ test "empty bins at either end change nothing" (
 test "the sizes are in order" (bins: Bins, first_edge: FirstEdge, width: Width) {
   weights = weights_of(bins)
   if weights.sum() == 0 { return }
-  summary = summarize(instrument.bins(first_edge, width, weights.size), weights)
-  expect summary.d10.micrometres() < summary.d50.micrometres() < summary.d90.micrometres()
+  sizes = summarize(instrument.bins(first_edge, width, weights.size), weights).sizes()
+  expect sizes[0] < sizes[1] < sizes[2]
 }
 
 // The sizes are closest when the whole sample is in one bin of the least width.
 test "the sizes are in order for the narrowest bin, wherever it is" {
   for edge in -120_000..200_000 {
-    file = instrument.bins(edge, 1, 1)
-    sizes = [90, 50, 10].map(percent => percentiles.find(file, [1], 1, percent).micrometres())
+    sizes = summarize(instrument.bins(edge, 1, 1), [1]).sizes()
     expect sizes[0] < sizes[1] < sizes[2]
   }
 }

@@ -86,3 +86,12 @@ proof fn amount_grows(file: Header, weights: [Int], low: ExactPhi, high: ExactPh
     )
   }
 }
+
+proof fn run_ends_before_last(edge: Int, width: Int, weights: [Int]) {
+  require weights.sum() > 0
+  claim first_filled_edge(edge, width, weights + [0]) == first_filled_edge(edge, width, weights)
+
+  prove (weights + [0])[1..] == weights[1..] + [0]
+
+  if weights[0] == 0 { run_ends_before_last(edge + width, width, weights[1..]) }
+}
