@@ -35,6 +35,7 @@ pub fn to_hundredths(file: Header, weights: [Weight]) -> List<Int> {
   rounding.wide_to_hundredths(measure(file, weights))
 }
 
+// Returns each class's exact amount.
 fn measure(file: Header, weights: [Weight]) -> List<Int> {
   proved require file.can_be_summarized() and weights.size == file.bin_count and weights.sum() > 0
   claim result == amounts(file, weights)
@@ -71,6 +72,7 @@ fn amount_in(class: Class, file: Header, weights: [Weight]) -> Int {
   amount
 }
 
+// An empty bin at either end changes no class.
 pub proof fn ignore_empty_ends(file: Header, weights: [Weight], wider: Header, padded: [Weight]) {
   require file.is_widened(weights, wider, padded)
   require file.can_be_summarized() and wider.can_be_summarized()
@@ -79,10 +81,7 @@ pub proof fn ignore_empty_ends(file: Header, weights: [Weight], wider: Header, p
 
   prove every phi: Int {
     coarser_than(wider, padded, phi) == coarser_than(file, weights, phi)
-  } by {
-    empty_bin_adds_nothing(file, weights, wider, phi)
   }
 
-  prove amounts(wider, padded) == amounts(file, weights)
   prove measure(wider, padded) == measure(file, weights)
 }

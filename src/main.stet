@@ -159,6 +159,8 @@ fn print_records(
   for index in 0..file.record_count {
     invariant print_record.calls.size == index and input.position() == offset_of(file, index)
     invariant input.name == old input.name and input.end == system.no_limit
+
+    // Both flags reflect just the records so far.
     invariant all_accepted == (print_record never returned false)
     invariant is_refusal_lost == (old is_refusal_lost or Stderr.write returned :failed(_))
 

@@ -142,18 +142,15 @@ pub proof fn are_in_order(
   if not low.is_below(high) {
     amount_grows(file, weights, high, low)
     scale = weights.sum() * file.bin_width * low.denominator * high.denominator
-    prove scale > 0
     scaling_keeps_order(low_percent, high_percent, scale)
   }
 }
 
+// An empty bin at either end changes no percentile.
 pub proof fn ignore_empty_ends(edge: Int, width: Int, weights: [Int], wanted: Int) {
   require 0 < wanted < 100 * weights.sum()
   claim terms(edge - width, width, [0] + weights, wanted) == terms(edge, width, weights, wanted)
   claim terms(edge, width, weights + [0], wanted) == terms(edge, width, weights, wanted)
-
-  prove ([0] + weights)[1..] == weights
-  prove (weights + [0])[1..] == weights[1..] + [0]
 
   if wanted > 100 * weights[0] {
     ignore_empty_ends(edge + width, width, weights[1..], wanted - 100 * weights[0])

@@ -81,6 +81,8 @@ pub simd fn to_hundredths(weights: [Weight]) -> List<Int> {
   proof enough_remainders(remainders, spare, total)
   cutoff = find_cutoff(remainders, spare, total)
   hand_out(edit hundredths, remainders, spare, cutoff)
+
+  // A fuller bin has a larger floor, or else a larger remainder, so it can't end up with less.
   prove every a in 0..weights.size {
     every b in 0..weights.size {
       if weights[a] > weights[b] { hundredths[a] >= hundredths[b] }
@@ -107,6 +109,8 @@ pub fn wide_to_hundredths(weights: [Int]) -> List<Int> {
   proof enough_remainders(remainders, spare, total)
   cutoff = find_cutoff(remainders, spare, total)
   hand_out(edit hundredths, remainders, spare, cutoff)
+
+  // A fuller bin has a larger floor, or else a larger remainder, so it can't end up with less.
   prove every a in 0..weights.size {
     every b in 0..weights.size {
       if weights[a] > weights[b] { hundredths[a] >= hundredths[b] }

@@ -132,7 +132,6 @@ pub proof fn empty_ends_change_nothing(
   total = weights.sum()
   prove padded.sum() == total and total > 0
   classes.ignore_empty_ends(file, weights, wider, padded)
-  prove classes.to_hundredths(wider, padded) == classes.to_hundredths(file, weights)
   prove every percent: Percent {
     percentiles.find(wider, padded, total, percent)
       == percentiles.find(file, weights, total, percent)

@@ -25,9 +25,6 @@ proof fn rest_adds_nothing(file: Header, weights: [Int], phi: ExactPhi, count: I
 
   if weights.size > count {
     bin = weights.size - 1
-    scaling_keeps_order(finer, bin, file.bin_width)
-    scaling_keeps_order(file.edge_at(finer), file.edge_at(bin), phi.denominator)
-    prove weights[bin] == 0 or width_coarser(file, bin, phi) == 0
     rest_adds_nothing(file, weights[..bin], phi, count, finer)
   }
 }
@@ -46,12 +43,10 @@ proof fn inside_bin(
   require phi.denominator == 1_000_000 * weights[bin]
   claim is_percentile(phi, file, weights, percent)
 
-  scaling_keeps_order(wanted, 100 * weights[bin], file.bin_width)
   prove width_coarser(file, bin, phi) == 10_000 * file.bin_width * wanted
+
   all_coarser(file, weights[..bin], phi)
   rest_adds_nothing(file, weights, phi, bin + 1, bin + 1)
-  prove coarser_than(file, weights[..bin + 1], phi)
-    == coarser_than(file, weights[..bin], phi) + weights[bin] * width_coarser(file, bin, phi)
 }
 
 proof fn inside_run(file: Header, weights: [Int], phi: ExactPhi, from: Int, to: Int) {
@@ -59,7 +54,6 @@ proof fn inside_run(file: Header, weights: [Int], phi: ExactPhi, from: Int, to: 
   require phi.numerator == file.edge_at(from) + file.edge_at(to) and phi.denominator == 20_000
   claim coarser_than(file, weights, phi) == weights[..from].sum() * file.bin_width * phi.denominator
 
-  scaling_keeps_order(from, to, file.bin_width)
   all_coarser(file, weights[..from], phi)
   rest_adds_nothing(file, weights, phi, from, to)
 }
@@ -79,19 +73,12 @@ proof fn amount_grows(file: Header, weights: [Int], low: ExactPhi, high: ExactPh
     bin = weights.size - 1
     amount_grows(file, weights[..bin], low, high)
     width_grows(file, bin, low, high)
-    scaling_keeps_order(
-      width_coarser(file, bin, low) * high.denominator,
-      width_coarser(file, bin, high) * low.denominator,
-      weights[bin],
-    )
   }
 }
 
 proof fn run_ends_before_last(edge: Int, width: Int, weights: [Int]) {
   require weights.sum() > 0
   claim first_filled_edge(edge, width, weights + [0]) == first_filled_edge(edge, width, weights)
-
-  prove (weights + [0])[1..] == weights[1..] + [0]
 
   if weights[0] == 0 { run_ends_before_last(edge + width, width, weights[1..]) }
 }
