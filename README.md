@@ -1,6 +1,6 @@
 # Laser sizer bin decoder
 
-Turns a laser particle sizer's binary file into a CSV table, with a row for each sample and a column for each phi bin, in hundredths of a percent. It rounds by largest remainder, so every row adds up to exactly 10,000.
+Turns a laser particle sizer's binary file into a CSV table, with a row for each sample and a column for each phi bin, in hundredths of a percent. It rounds by largest remainder, so every row adds up to exactly 10,000. With `--summary`, it prints each sample's classes, percentiles and statistics instead.
 
 ## Running it
 
@@ -25,9 +25,40 @@ Give `-` as the file to read standard input. It holds one record at a time, and 
 |-|-|
 | 0 | Every sample is in the table. |
 | 1 | Some samples were refused, and all the others are in the table. |
-| 2 | The command line is wrong, or the file can't be read, has a bad header, is cut short or goes on after its last record. |
+| 2 | The command line is wrong, or the file can't be read, has a bad header, is cut short or goes on after its last record. Or `--summary` was given, and a bin lies outside phi -12 to 20. |
 | 3 | The table or the list of refusals couldn't be written in full. |
 | 141 | The program that was reading the table stopped early, as `head` does. |
+
+Don't change a file while it's being read. One that becomes too short is reported, but one that's overwritten in place isn't noticed: the table can mix both versions, even within a row, and the exit code can still be 0.
+
+## The summary
+
+    out/laser-sizer --summary samples/beach.lsz
+
+The option can come before or after the file. It prints this table in place of the bins:
+
+    sample,total,gravel,sand,silt,clay,D10 um,D50 um,D90 um,mean phi,sorting phi,skewness,kurtosis
+    101,1.000,0,10000,0,0,280.606,420.426,707.092,1.211,0.523,-0.154,0.964
+    102,1.000,0,10000,0,0,392.292,594.604,901.250,0.750,0.460,0.000,0.738
+    105,1.000,0,10000,0,0,265.632,338.564,554.785,1.484,0.402,-0.334,0.884
+
+Everything comes from the bins' exact shares, with each bin's sediment spread evenly in phi between its edges. Below, pN is the phi at which N% of the sample is coarser. If that's true all across a run of empty bins, it's the middle of the run.
+
+| Column | Holds |
+|-|-|
+| total | The sum of the record's fractions as stored. One that's far from 1 suggests a damaged record. |
+| gravel, sand, silt, clay | The shares below phi -1, from -1 to 4, from 4 to 8 and above 8, in hundredths of a percent. A bin that straddles boundaries is split by the width that lies in each class. |
+| D10 um, D50 um, D90 um | The sizes in micrometres that 10%, 50% and 90% are *finer* than. They come from p90, p50 and p10, and the size at phi p is 1000 / 2^p. |
+| mean phi | (p16 + p50 + p84) / 3 |
+| sorting phi | (p84 - p16) / 4 + (p95 - p5) / 6.6 |
+| skewness | (p16 + p84 - 2 p50) / (2 (p84 - p16)) + (p5 + p95 - 2 p50) / (2 (p95 - p5)) |
+| kurtosis | (p95 - p5) / (2.44 (p75 - p25)) |
+
+The last four are Folk and Ward's statistics. For example, sample 102 has a third in each of three bins from phi 0 to 1.5. So it's all sand, p50 is 0.75, and D50 is 1000 / 2^0.75, or 594.604.
+
+The classes are rounded by largest remainder, and a tie goes to the coarser class. They add up to exactly 10,000, and can differ a little from sums of the bin table's cells. The other figures are rounded once, to three decimals, with halves away from zero. A size within a millionth of a micrometre of a half may round either way.
+
+Every bin has to lie within phi -12 to 20, even an empty one, or no table is printed. Otherwise refusals and exit codes are the same as for the bin table. A million samples of 100 bins take about 5 seconds.
 
 ## The file format
 
@@ -41,7 +72,7 @@ Numbers are little-endian. A file begins with a header of 16 bytes:
 | 12 | u16 | The width of each bin, in ten-thousandths of a phi, at least 1 |
 | 14 | u16 | The number of bins, at least 1 |
 
-The records follow with no padding. Each has a u32 sample number, and then an IEEE 754 16-bit float for each bin, from coarse to fine. A bin's exact share is its fraction divided by the total of its record's fractions.
+The records follow with no padding. Each has a u32 sample number, and then an IEEE 754 16-bit float for each bin, from coarse to fine. A bin's exact share is its fraction divided by the total of its record's fractions. There's no checksum, so damage that turns one valid fraction into another isn't refused.
 
 ## What's proved
 
@@ -51,8 +82,17 @@ For every record, from its own bytes:
 - An accepted sample's bins add up to exactly 10,000, and each gets the floor of its exact share, or one more.
 - The bins that get one more have the largest remainders, and a tie goes to the lower index.
 - An empty bin stays at 0, and a fuller bin never gets less than an emptier one.
-- An accepted sample's row is its number and then those shares, in decimal and in the bins' order.
+- In the bin table, an accepted sample's row is its number and then those shares, in decimal and in the bins' order.
 - No row is made for a refused sample, and it's reported once. The reason is its first bad bin with that bin's flaw, or else that every fraction is zero.
+
+For every summary, from its record's own bytes, and before its figures are written as text:
+
+- A record is accepted or refused by the same rule as for the bin table, with the same report.
+- The total comes from the exact sum of the fractions.
+- The four classes add up to exactly 10,000, and each gets the floor of its exact share, or one more. Those that get one more have the largest remainders, a tie goes to the coarser class, and a class with no sediment shows 0.
+- Exactly N% of the sample is coarser than each pN, which is the middle of any run of empty bins where that holds.
+- p10 is below p50, and p50 below p90. Turning those into D90, D50 and D10 is only tested.
+- Empty bins at either end change nothing that the row is made from, as long as they lie within phi -12 to 20.
 
 For every input, as long as it doesn't change while it's read:
 
@@ -61,6 +101,7 @@ For every input, as long as it doesn't change while it's read:
 - Unless a read fails, a record is only reported as cut short if it really is.
 - Once the command line is accepted, a run that exits with 0 or 1 has decoded every record that the header promises, and nothing follows them. It's 0 exactly when all were accepted.
 - If a refusal can't be written, the exit code is 3.
+- No sample is summarized if a bin lies outside phi -12 to 20.
 - No input crashes the program, unless memory runs out.
 
 The prover can't reason about a float that's made from bits. So the build reads all 65,536 patterns and compares each with IEEE 754's definition, and the proofs go on from that result. They trust the compiler, Stet's standard library and the operating system.
@@ -71,6 +112,9 @@ The prover can't reason about a float that's made from bits. So the build reads 
 - The wording of the heading and of the messages, which includes the bins' names and printing a refusal's number, offset and reason.
 - Opening the file and fetching its header, and that a sound file is decoded to its end and exits with 0 or 1.
 - That a bad command line or a damaged file exits with 2, as does a file that's cut short while it's being read.
+- The summary's sizes, which use floats. That includes their accuracy, and that D10 is never above D50, nor D50 above D90.
+- The four statistics' formulas, which use exact fractions, and writing a summary's row, with its rounding to three decimals.
+- That `--summary` accepts any bins within phi -12 to 20, and otherwise prints no heading and exits with 2.
 - That the built program reads all 65,536 patterns as the build did.
 
-Whole runs are compared with a plain model, and with Python's 16-bit floats and exact fractions, up to 65,535 bins. Offsets are tested past 4 GiB, from a file and from a pipe.
+Whole runs are compared with a plain model, and with Python's 16-bit floats and exact fractions, up to 65,535 bins. Summaries are compared with Python's exact fractions, and their sizes with its 40-digit decimals. Offsets are tested past 4 GiB, from a file and from a pipe.

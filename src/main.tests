@@ -403,3 +403,18 @@ test "a summary has the bin table's samples, messages and exit code" (
     expect summaries.stderr == bins.stderr and summaries.exit_code == bins.exit_code
   })
 }
+
+test "the summary in README.md" with scenarios {
+  rows = """
+    101,1.000,0,10000,0,0,280.606,420.426,707.092,1.211,0.523,-0.154,0.964
+    102,1.000,0,10000,0,0,392.292,594.604,901.250,0.750,0.460,0.000,0.738
+    105,1.000,0,10000,0,0,265.632,338.564,554.785,1.484,0.402,-0.334,0.884
+
+    """
+  stderr = """
+    refused sample 103 at byte 40: the fraction for phi 1 to 1.5 is NaN
+    refused sample 104 at byte 52: all of its fractions are zero
+
+    """
+  expect_summary(beach, rows, 1, stderr)
+}
