@@ -248,6 +248,13 @@ fn run(options: Options) -> Bool fails Failure {
   }
 
   if input_failure is some(failure) { fail failure }
+
+  // The input is now just past the last record, so any byte that's left is extra.
+  prove input.position() == offset_of(file, file.record_count) and input.end == system.no_limit
+  prove every print_records(given, by_header, _, _, _) returned _ {
+    given.name == input.name and by_header == file
+  }
+
   if fill(edit input, 1) > 0 {
     fail :bad_input("there's more data after the last record, at byte {input.position()}")
   }
