@@ -1,7 +1,7 @@
 # Notes
 
 ## Open questions about the spec
-None.
+- Should a merged bin be the plain sum of the cells that it replaces, even where that breaks rules 2 to 4? The ticket for `--merge` asks for the sum, but doesn't lift those rules. Six equal bins print as 1667, 1667, 1667, 1667, 1666 and 1666, so `--merge 3` would show two exact halves as 5001 and 4999. For now the rules win, and it shows 5000 and 5000. With many narrow bins, most rows differ from a spreadsheet's sums by a few hundredths of a percent.
 
 ## Rules that must always hold
 1. Every row of my bin table adds up to exactly 10,000 hundredths.
@@ -13,6 +13,8 @@ None.
 7. My four classes add up to exactly 10,000. Each gets the floor of its exact share or one more, and a class with no sediment shows 0.
 8. D10 is never above D50, nor D50 above D90, and empty bins at either end of a sample never change its summary.
 9. The summary has the same samples as the bin table, in the same order, with the same refusals.
+10. `--merge 1` gives exactly the table that I get without it.
+11. Merging never changes which samples are in the table, their order, or the refusals.
 
 ## Other rules
 - -0 is zero, and isn't negative. A record that has only 0 and -0 is refused as all zero.
@@ -20,6 +22,8 @@ None.
 - The file's layout is the one in README.md. It has no checksum, so damage that turns one valid fraction into another isn't refused.
 - A file that's overwritten during a run needn't be noticed.
 - `--summary` needs every bin's edges within phi -12 to 20, or it prints no table and exits with 2. That goes by the header alone, so it applies to empty bins too, and to a file with no records.
+- Rules 1 to 4 hold for merged bins too. A merged bin's exact share is the sum of its bins' exact shares, and it's rounded once. A row is the sums of the unmerged cells whenever those sums keep the rules.
+- `--merge N` takes N from 1 to 65535, and can't go with `--summary`, even if N is 1. If it's given twice, the last N is used.
 - The summary comes from the bins' exact shares, with each bin's sediment spread evenly in phi. Its total, sizes and statistics are rounded once, to three decimals, with halves away from zero, and are never `-0.000`. A size within a millionth of a micrometre of a half may round either way.
 - The classes are rounded by largest remainder, and a tie goes to the coarser class.
 - A percentile that holds all across a run of empty bins is the middle of the run.
