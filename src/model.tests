@@ -9,6 +9,12 @@ pub fn largest_remainder(weights: [Int]) -> List<Int> {
   shares
 }
 
+pub fn merge(amounts: [Int], group_size: Int) -> List<Int> {
+  var merged = List.filled(amounts.size.ceil_div(group_size), 0)
+  for bin, amount in amounts { merged[bin / group_size] += amount }
+  merged
+}
+
 // What IEEE 754 says that a binary16 pattern means. A finite value is counted in steps of 2^-24.
 pub type Binary16 = nan | infinite | finite(Int)
 

@@ -1,0 +1,26 @@
+// Merges neighbouring bins into wider ones, starting from the coarse end.
+import ./rounding { Weight }
+
+// How many of the instrument's bins make one of the table's. The last may have fewer.
+pub type GroupSize = Int where 1 <= it <= 65_535, "has to be a whole number from 1 to 65535"
+
+// Returns each merged bin's share of the sample, in hundredths of a percent. It merges before it
+// rounds, because adding up rounded cells would add up their errors too.
+pub fn to_hundredths(weights: [Weight], group_size: GroupSize) -> List<Int> {
+  require weights.size <= 65_535, weights.any(weight => weight > 0)
+
+  // The instrument's own bins are light enough for the faster rounding.
+  if group_size == 1 { return rounding.to_hundredths(weights) }
+  rounding.wide_to_hundredths(merge(weights, group_size))
+}
+
+fn merge(weights: [Weight], group_size: GroupSize) -> List<Int> {
+  var totals = List<Int>()
+  for first in 0..weights.size by group_size {
+    var total = 0
+    for weight in weights[first..min(first + group_size, weights.size)] { total += weight }
+    totals.push(total)
+  }
+
+  totals
+}
