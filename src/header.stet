@@ -72,9 +72,11 @@ pub fn Header.can_be_summarized(self) -> Bool {
 }
 
 // Names a bin by its edges, as in "phi -0.5 to 0.25".
-pub fn Header.bin_name(self, bin: u16) -> Text {
-  coarse = @edge(bin)
-  "phi {edge_text(coarse)} to {edge_text(coarse + @bin_width)}"
+pub fn Header.bin_name(self, bin: u16) -> Text { @span_name(bin, bin) }
+
+// Names the bins from `first` to `last` as one, by their outer edges.
+pub fn Header.span_name(self, first: u16, last: u16) -> Text {
+  "phi {edge_text(@edge(first))} to {edge_text(@edge(last) + @bin_width)}"
 }
 
 fn edge_text(ten_thousandths: Int) -> Text {

@@ -1,4 +1,4 @@
-// laser-sizer [--summary] FILE
+// laser-sizer [--summary | --merge N] FILE
 //
 // Prints an instrument file's samples as a table, and reports those that it refuses on standard
 // error. It holds only one record at a time.
@@ -8,6 +8,7 @@ import cli
 import io
 import system
 import ./header { Header, coarsest_phi, finest_phi }
+import ./merging { GroupSize }
 import ./record
 import ./report
 import ./rounding
@@ -18,12 +19,14 @@ import ./summary
 data Options {
   file: cli.FileOrDash,  // the instrument file, or - for standard input
   summary: Bool,  // print each sample's classes, percentiles and statistics in place of its bins
-}
+  merge: List<GroupSize>,  // make one bin of every N neighbouring bins; the last N given is used
+} where not summary or merge.is_empty(), "--merge can't be used with --summary"
 
-Options is cli.Cli { file as "FILE" }
+// `merge` is a list so that each N is checked, though only the last is used.
+Options is cli.Cli { file as "FILE", merge as "--merge N" }
 
 // What the table shows of each sample.
-type Columns = bins | summary
+type Columns = bins(GroupSize) | summary
 
 // Why a run couldn't finish. Each case holds the message for the user.
 type Failure = bad_input(Text) | lost_output(Text)
@@ -62,14 +65,16 @@ fn print_record(
   print: fn([u8]) fails io.Error,
 ) -> Bool fails io.Error {
   require bytes.size == record.size(file.bin_count)
-  proved require columns is :bins or file.can_be_summarized()
+  proved require columns is :bins(_) or file.can_be_summarized()
   claim if succeeds { result == record.is_acceptable(bytes, file.bin_count) }
 
   // An accepted record's row is made from its own bytes.
-  claim if succeeds and result and columns is :bins {
-    any rounding.to_hundredths(_) returned hundredths {
-      rounding.is_rounding(hundredths, record.weights_in(bytes, file.bin_count))
-        and row == report.row_text(bytes.load_le32(0), hundredths)
+  claim if succeeds and result and columns is :bins(group_size) {
+    any merging.to_hundredths(_, _) returned hundredths {
+      rounding.is_rounding(
+        hundredths,
+        merging.merged(record.weights_in(bytes, file.bin_count), group_size),
+      ) and row == report.row_text(bytes.load_le32(0), hundredths)
     }
   }
 
@@ -102,7 +107,8 @@ fn print_record(
 
   row.clear()
   match columns {
-    :bins => report.add_row(edit row, number, rounding.to_hundredths(weights))
+    :bins(group_size) =>
+      report.add_row(edit row, number, merging.to_hundredths(weights, group_size))
     :summary => row.extend(report.summary_row(number, summary.summarize(file, weights)))
   }
 
@@ -121,7 +127,7 @@ fn print_records(
   print: fn([u8]) fails io.Error,
 ) -> Bool fails Failure | io.Error {
   proved require input.position() == 16 and input.end == system.no_limit
-  proved require columns is :bins or file.can_be_summarized()
+  proved require columns is :bins(_) or file.can_be_summarized()
   claim never uses files except [files.read]
   claim never uses Stderr except [print_record]
 
@@ -220,11 +226,11 @@ fn run(options: Options) -> Bool fails Failure {
     fail :bad_input("--summary needs bins within phi {coarsest_phi} to {finest_phi}")
   }
 
-  columns: Columns = if options.summary { :summary } else { :bins }
+  columns: Columns = if options.summary { :summary } else { :bins(options.merge.last() else 1) }
   var all_accepted = true, is_refusal_lost = false, input_failure: Failure? = none
   io.with_stdout(print => {
     match columns {
-      :bins => print(report.heading(file))
+      :bins(group_size) => print(report.heading(file, group_size))
       :summary => print(report.summary_heading)
     }
 
@@ -266,6 +272,15 @@ fn report_error(exit_code: u8, message: Str) -> u8 {
   io.report(exit_code, "laser-sizer: {system.unquoted_line(message)}")
 }
 
+fn report_usage(e: cli.Error) -> u8 {
+  // In `--merge FILE`, the file is taken for N, so cli would only say that there's no file.
+  if e.reason is :too_few and Env.args().any(argument => argument.starts_with("--merge")) {
+    return report_error(2, "expected both --merge N and FILE (see --help)")
+  }
+
+  cli.report(e)
+}
+
 fn main() -> u8 {
   claim run called or cli.read failed _
   claim if run called {
@@ -274,7 +289,7 @@ fn main() -> u8 {
 
   claim (result == 3) == (run failed :lost_output(_))
 
-  options = cli.read<Options>("laser-sizer") catch e { return cli.report(e) }
+  options = cli.read<Options>("laser-sizer") catch e { return report_usage(e) }
   all_accepted = run(options) catch failure {
     return match failure {
       :bad_input(message) => report_error(2, message)

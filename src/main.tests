@@ -82,7 +82,7 @@ test "a cut at any byte is reported, even after the file is opened" (cut_at: Lon
   _ = print_records(
     edit input,
     file,
-    :bins,
+    :bins(1),
     edit is_refusal_lost,
     row => table.extend(row),
   ) catch Failure.bad_input(reason) {
@@ -381,10 +381,7 @@ type Damage = intact | cut_by(u8) | extra_byte
 
 fn first_column(table: Str) -> List<Text> { table.lines().map(line => Text(line.cut(',').0)) }
 
-test "a summary has the bin table's samples, messages and exit code" (
-  samples: List<(u32, [Fraction; 3])>,
-  damage: Damage,
-) with scenarios {
+fn damaged_file(samples: [(u32, [Fraction; 3])], damage: Damage) -> List<u8> {
   records = samples.map(((number, sample)) => {
     instrument.record(number, sample.map(fraction => fraction.bits()))
   })
@@ -396,6 +393,14 @@ test "a summary has the bin table's samples, messages and exit code" (
     :extra_byte => input.push(0)
   }
 
+  input
+}
+
+test "a summary has the bin table's samples, messages and exit code" (
+  samples: List<(u32, [Fraction; 3])>,
+  damage: Damage,
+) with scenarios {
+  input = damaged_file(samples, damage)
   with_tool(() => {
     bins = run_command("-", input: input)
     summaries = run_command("--summary -", input: input)
@@ -417,4 +422,131 @@ test "the summary in README.md" with scenarios {
 
     """
   expect_summary(beach, rows, 1, stderr)
+}
+
+fn expect_merged(input: [u8], group_size: Int, stdout: Str, exit_code: u8 = 0, stderr: Str = "") {
+  expected = CommandResult { exit_code, stdout, stderr }
+  with_tool(() => {
+    write_file("in", input)
+    expect run_command("--merge {group_size} in") == expected
+    expect run_command("in --merge {group_size}") == expected
+    expect run_command("--merge {group_size} -", input: input) == expected
+  })
+}
+
+fn five_bins_from(first_edge: i32) -> List<u8> {
+  samples_from(first_edge, 1, [
+    [0x3000, quarter, quarter, 0x3000, quarter],
+    [zero, zero, one_half, one_half, zero],
+  ])
+}
+
+test "--merge makes wider bins, and a narrower one of those left over" with scenarios {
+  stdout = "sample,phi 0 to 2,phi 2 to 4,phi 4 to 5\n1,3750,3750,2500\n2,0,10000,0\n"
+  expect_merged(five_bins_from(0), 2, stdout)
+}
+
+test "sixteenths of a phi merge into halves" with scenarios {
+  input = instrument.file_with_bins(10_000, 625, 16, [
+    instrument.record(7, [0x2c00; 16]),
+    instrument.record(3, [0, 0, 0, 0, 0, 0, 0, quarter, one_half, 0, 0, 0, 0, 0, 0, quarter]),
+  ])
+  expect_merged(input, 8, "sample,phi 1 to 1.5,phi 1.5 to 2\n7,5000,5000\n3,2500,7500\n")
+}
+
+fn four_bins() -> List<u8> {
+  samples_from(2, 1, [[quarter, quarter, quarter, zero], [0x2e66, 0x3266, 0x3666, quarter]])
+}
+
+test "--merge 1 keeps the instrument's bins" with scenarios {
+  stdout = """
+    sample,phi 2 to 3,phi 3 to 4,phi 4 to 5,phi 5 to 6
+    1,3334,3333,3333,0
+    2,1053,2105,4210,2632
+
+    """
+  expect_merged(four_bins(), 1, stdout)
+}
+
+test "merging at least as many bins as there are gives a single bin" with scenarios {
+  expect_merged(four_bins(), each(4, 5, 65_535), "sample,phi 2 to 6\n1,10000\n2,10000\n")
+}
+
+test "two exact halves are shown as halves, though their cells add up to 5001 and 4999"
+    with scenarios {
+  input = samples_from(0, 1, [List.filled(6, quarter)])
+  expect_merged(input, 3, "sample,phi 0 to 3,phi 3 to 6\n1,5000,5000\n")
+}
+
+test "a refusal in a merged table names the instrument's own bin" with scenarios {
+  input = samples_from(0, 1, [
+    [quarter, quarter, quarter, zero],
+    [quarter, quarter, one_half, nan],
+    [zero, zero, zero, zero],
+    [zero, quarter, quarter, one_half],
+  ])
+  stderr = """
+    refused sample 2 at byte 28: the fraction for phi 3 to 4 is NaN
+    refused sample 3 at byte 40: all of its fractions are zero
+
+    """
+  expect_merged(input, 2, "sample,phi 0 to 2,phi 2 to 4\n1,6667,3333\n4,2500,7500\n", 1, stderr)
+}
+
+test "a merged table of a file that's cut short keeps its whole records" with scenarios {
+  expect_merged(
+    five_bins_from(3)[..41],
+    3,
+    "sample,phi 3 to 6,phi 6 to 8\n1,6250,3750\n",
+    2,
+    "laser-sizer: the file is cut short: record 2 of 2, at byte 30, has 11 of its 14 bytes\n",
+  )
+}
+
+test "a --merge that can't be used prints no table, and is named" with scenarios {
+  arguments = each(
+    "--merge 0 in",
+    "--merge 65536 in",
+    "--merge -1 in",
+    "--merge 99999999999999999999 in",
+    "--merge 1.5 in",
+    "--merge two in",
+    "--merge= in",
+    "--merge 0 --merge 2 in",
+    "--merge in",
+    "--merge -",
+    "in --merge",
+    "--merge",
+    "--merge --summary in",
+    "--summary --merge 2 in",
+    "in --merge 1 --summary",
+  )
+  with_tool(() => {
+    write_file("in", five_bins_from(0))
+    outcome = run_command(arguments)
+    expect outcome.exit_code == 2 and outcome.stdout == "" and outcome.stderr.contains("--merge")
+  })
+}
+
+test "the last of several --merge options is used" with scenarios {
+  with_tool(() => {
+    expect run_command("--merge 2 --merge 4 -", input: four_bins())
+      == CommandResult { stdout: "sample,phi 2 to 6\n1,10000\n2,10000\n" }
+  })
+}
+
+test "merging keeps the samples, messages and exit code, and --merge 1 keeps everything" (
+  samples: List<(u32, [Fraction; 3])>,
+  damage: Damage,
+) with scenarios {
+  input = damaged_file(samples, damage)
+  with_tool(() => {
+    bins = run_command("-", input: input)
+    expect run_command("--merge 1 -", input: input) == bins
+    for group_size in 2..=4 {
+      merged = run_command("--merge {group_size} -", input: input)
+      expect first_column(merged.stdout) == first_column(bins.stdout)
+      expect merged.stderr == bins.stderr and merged.exit_code == bins.exit_code
+    }
+  })
 }

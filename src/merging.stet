@@ -4,6 +4,16 @@ import ./rounding { Weight }
 // How many of the instrument's bins make one of the table's. The last may have fewer.
 pub type GroupSize = Int where 1 <= it <= 65_535, "has to be a whole number from 1 to 65535"
 
+// Each merged bin's exact weight.
+pub spec fn merged(weights: [Int], group_size: GroupSize) -> [Int] {
+  range_list(0, weights.size.ceil_div(group_size)).map(bin => group(weights, group_size, bin).sum())
+}
+
+// The instrument's bins that make up a merged bin.
+spec fn group(weights: [Int], group_size: Int, bin: Int) -> [Int] {
+  weights.slice(bin * group_size, min((bin + 1) * group_size, weights.size)) else []
+}
+
 // Returns each merged bin's share of the sample, in hundredths of a percent. It merges before it
 // rounds, because adding up rounded cells would add up their errors too.
 pub fn to_hundredths(weights: [Weight], group_size: GroupSize) -> List<Int> {

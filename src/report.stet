@@ -1,12 +1,17 @@
 // Writes the tables, which are CSV with no cell that needs quotes, and the reasons for refusals.
 import ./header { Header }
+import ./merging { GroupSize }
 import ./record { Refusal }
 import ./rounding { whole }
 import ./summary { Summary }
 
-pub fn heading(file: Header) -> Text {
+pub fn heading(file: Header, group_size: GroupSize) -> Text {
   var line = "sample"
-  for bin in 0..file.bin_count { line.add(",{file.bin_name(bin)}") }
+  for first in 0..Int(file.bin_count) by group_size {
+    last = min(first + group_size, file.bin_count) - 1
+    line.add(",{file.span_name(u16(first), u16(last))}")
+  }
+
   line + "\n"
 }
 
