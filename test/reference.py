@@ -23,6 +23,12 @@ def largest_remainder(values):
     return shares
 
 
+def merged_row(values, merge):
+    """Rounds the sums of every `merge` neighbouring bins."""
+    starts = range(0, len(values), merge)
+    return largest_remainder([sum(map(Fraction, values[i : i + merge])) for i in starts])
+
+
 def phi_text(ten_thousandths):
     return f"{Decimal(ten_thousandths).scaleb(-4):.4f}".rstrip("0").rstrip(".")
 
@@ -38,11 +44,14 @@ def reason_to_refuse(values, names):
     return None if any(values) else "all of its fractions are zero"
 
 
-def check(samples, repeats=1, first_edge=-10_000, width=1250):
+def check(samples, repeats=1, first_edge=-10_000, width=1250, merge=None):
     """Decodes a file that has these samples' bit patterns, `repeats` times over."""
     bins = len(samples[0])
     edges = [phi_text(first_edge + width * i) for i in range(bins + 1)]
     names = [f"phi {coarse} to {fine}" for coarse, fine in zip(edges, edges[1:])]
+    group_size = merge or 1
+    kept = edges[:-1:group_size] + edges[-1:]
+    columns = [f"phi {coarse} to {fine}" for coarse, fine in zip(kept, kept[1:])]
     records, rows, refused = [], [], []
     for index, patterns in enumerate(samples):
         number = random.getrandbits(32)
@@ -52,15 +61,16 @@ def check(samples, repeats=1, first_edge=-10_000, width=1250):
         if reason := reason_to_refuse(values, names):
             refused.append((index, number, reason))
         else:
-            rows.append(",".join(map(str, [number, *largest_remainder(values)])) + "\n")
+            rows.append(",".join(map(str, [number, *merged_row(values, group_size)])) + "\n")
 
     with open("in", "wb") as file:
         file.write(struct.pack("<4sIiHH", b"LSZ1", len(samples) * repeats, first_edge, width, bins))
         file.write(b"".join(records) * repeats)
-    run = subprocess.run([os.environ["PROGRAM"], "in"], capture_output=True)
+    options = ["--merge", str(merge)] if merge else []
+    run = subprocess.run([os.environ["PROGRAM"], *options, "in"], capture_output=True)
 
     heading, *table = run.stdout.decode().splitlines(keepends=True)
-    assert heading == ",".join(["sample", *names]) + "\n", f"wrong heading for {bins} bins"
+    assert heading == ",".join(["sample", *columns]) + "\n", f"wrong heading for {bins} bins"
     assert table == rows * repeats, f"wrong table for {bins} bins"
     reports = [
         f"refused sample {number} at byte "
@@ -115,3 +125,15 @@ check([[0] * 65_534 + [last] for last in [0, MINUS_ZERO, 1]])
 for first_edge in [-(2**31), -150, 2**31 - 1]:
     for width in [1, 65_535]:
         check(list(flawed_samples(65_535, 65_534)), first_edge=first_edge, width=width)
+
+# Every way to merge a few bins, and an ordinary file in half and whole phi.
+for bins in range(1, 13):
+    for merge in range(1, bins + 2):
+        check([random_sample(bins) for _ in range(20)], merge=merge)
+for merge in [4, 8]:
+    check([random_sample(100) for _ in range(200)], merge=merge)
+
+# The most bins, merged with and without some left over, at both ends of the header's ranges.
+widest = [[LARGEST] * 65_535, random_sample(65_535), [LARGEST] * 65_534 + [NAN]]
+for merge in [1, 2, 255, 32_768, 65_534, 65_535]:
+    check(widest, first_edge=2**31 - 1 if merge % 2 else -(2**31), width=65_535, merge=merge)

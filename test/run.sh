@@ -27,6 +27,11 @@ if [ -c /dev/full ]; then
     "$PROGRAM" --summary "$file" > /dev/full 2> err || code=$?
     [ "$code" = 3 ]
     grep -q 'the table is incomplete' err
+
+    code=0
+    "$PROGRAM" --merge 2 "$file" > /dev/full 2> err || code=$?
+    [ "$code" = 3 ]
+    grep -q 'the table is incomplete' err
   done
 fi
 
@@ -42,11 +47,16 @@ if [ -c /dev/full ]; then
     [ "$code" = 3 ]
 
     code=0
+    "$PROGRAM" --merge 2 "$file" > merged 2> /dev/full || code=$?
+    [ "$code" = 3 ]
+
+    code=0
     "$PROGRAM" "$file" > out 2> /dev/full || code=$?
     [ "$code" = 3 ]
   done
   printf 'sample,phi -1 to 0,phi 0 to 1,phi 1 to 2\n7,3334,3333,3333\n' | diff - out
   grep -q '^7,0.750,' summary
+  printf 'sample,phi -1 to 1,phi 1 to 2\n7,6667,3333\n' | diff - merged
 fi
 
 # When both go to one place, the rows and the refusals stay in the file's order.
