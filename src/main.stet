@@ -202,6 +202,9 @@ fn run(options: Options) -> Bool fails Failure {
   }
 
   claim before print_records(_, _, columns, _, _) { (columns is :summary) == options.summary }
+  claim before print_records(_, _, columns, _, _) {
+    if columns is :bins(group_size) { group_size == (options.merge.last() else 1) }
+  }
 
   // A run only succeeds after one pass over the records, and if nothing follows the last of them.
   claim print_records.calls.size <= 1
