@@ -55,3 +55,16 @@ fn merge(weights: [Weight], group_size: GroupSize) -> List<Int> {
 
   totals
 }
+
+// A merged row is the sums of the unmerged cells, unless those sums break a rounding rule.
+pub proof fn shows_sums_that_keep_the_rules(weights: [Weight], group_size: GroupSize) {
+  require weights.size <= 65_535, weights.any(weight => weight > 0)
+  require is_rounding(merged(to_hundredths(weights, 1), group_size), merged(weights, group_size))
+  claim to_hundredths(weights, group_size) == merged(to_hundredths(weights, 1), group_size)
+
+  rounding.is_unique(
+    to_hundredths(weights, group_size),
+    merged(to_hundredths(weights, 1), group_size),
+    merged(weights, group_size),
+  )
+}

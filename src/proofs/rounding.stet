@@ -37,3 +37,27 @@ proof fn fuller_bin_ranks_higher(fuller: Int, emptier: Int, total: Int) {
       > (floor_share(emptier, total), remainder_of(emptier, total))
   }
 }
+
+// The rules allow just one row for a sample.
+pub proof fn is_unique(a: [Int], b: [Int], weights: [Int]) {
+  require is_rounding(a, weights), is_rounding(b, weights)
+  claim a == b
+
+  // If each had a bin above the other's, each of those two bins would have to beat the other.
+  if every bin in 0..a.size { a[bin] <= b[bin] } {
+    same_sum_leaves_no_gap(a, b)
+  } else {
+    prove every bin in 0..a.size { b[bin] <= a[bin] }
+    same_sum_leaves_no_gap(b, a)
+  }
+}
+
+proof fn same_sum_leaves_no_gap(low: [Int], high: [Int]) {
+  require low.size == high.size and every bin in 0..low.size { low[bin] <= high[bin] }
+  claim low.sum() <= high.sum()
+  claim if low.sum() == high.sum() { low == high }
+
+  if low.size > 0 {
+    same_sum_leaves_no_gap(low[..low.size - 1], high[..high.size - 1])
+  }
+}
