@@ -88,6 +88,7 @@ pub simd fn to_hundredths(weights: [Weight]) -> List<Int> {
       if weights[a] > weights[b] { hundredths[a] >= hundredths[b] }
     }
   } by {
+    // This holds of any two weights, before the spare hundredths are handed out.
     fuller_bin_ranks_higher(weights[a], weights[b], total)
   }
 
