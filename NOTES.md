@@ -23,7 +23,7 @@
 - A file that's overwritten during a run needn't be noticed.
 - `--summary` needs every bin's edges within phi -12 to 20, or it prints no table and exits with 2. That goes by the header alone, so it applies to empty bins too, and to a file with no records.
 - Rules 1 to 4 hold for merged bins too. A merged bin's exact share is the sum of its bins' exact shares, and it's rounded once. A row is the sums of the unmerged cells whenever those sums keep the rules.
-- `--merge N` takes N from 1 to 65535, and can't go with `--summary`, even if N is 1. If it's given twice, the last N is used.
+- `--merge N` takes N from 1 to 65535, and can't go with `--summary`, even if N is 1. If it's given more than once, each N has to be valid, and the last is used.
 - The summary comes from the bins' exact shares, with each bin's sediment spread evenly in phi. Its total, sizes and statistics are rounded once, to three decimals, with halves away from zero, and are never `-0.000`. A size within a millionth of a micrometre of a half may round either way.
 - The classes are rounded by largest remainder, and a tie goes to the coarser class.
 - A percentile that holds all across a run of empty bins is the middle of the run.

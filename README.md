@@ -1,6 +1,6 @@
 # Laser sizer bin decoder
 
-Turns a laser particle sizer's binary file into a CSV table, with a row for each sample and a column for each phi bin, in hundredths of a percent. It rounds by largest remainder, so every row adds up to exactly 10,000. With `--summary`, it prints each sample's classes, percentiles and statistics instead.
+Turns a laser particle sizer's binary file into a CSV table, with a row for each sample and a column for each phi bin, in hundredths of a percent. It rounds by largest remainder, so every row adds up to exactly 10,000. With `--merge N`, it makes the bins wider. With `--summary`, it prints each sample's classes, percentiles and statistics instead.
 
 ## Running it
 
@@ -30,6 +30,25 @@ Give `-` as the file to read standard input. It holds one record at a time, and 
 | 141 | The program that was reading the table stopped early, as `head` does. |
 
 Don't change a file while it's being read. One that becomes too short is reported, but one that's overwritten in place isn't noticed: the table can mix both versions, even within a row, and the exit code can still be 0.
+
+## Merging bins
+
+To compare with a sieve stack, `--merge N` makes one bin of every N neighbouring bins. The example's bins are half a phi wide, so this gives whole phi:
+
+    out/laser-sizer --merge 2 samples/beach.lsz
+
+It prints:
+
+    sample,phi 0 to 1,phi 1 to 2
+    101,3000,7000
+    102,6667,3333
+    105,1429,8571
+
+Merging starts from the coarse end. If fewer than N bins are left at the fine end, they become one narrower bin, so an N that's at least the number of bins gives a single bin. `--merge 1` gives the ordinary table.
+
+**A merged bin can differ from the sum of its cells in the ordinary table.** Those cells are already rounded, and adding them up adds up their errors. Six equal bins print as 1667, 1667, 1667, 1667, 1666 and 1666, whose halves add up to 5001 and 4999, but `--merge 3` shows 5000 and 5000. It adds the exact shares, and rounds them once by largest remainder, so each merged bin gets the floor of its exact share or one more. With many narrow bins, expect most rows to differ from a spreadsheet's sums by a few hundredths of a percent.
+
+The option can come before or after the file. N is a whole number from 1 to 65535. If it's missing or anything else, or `--summary` is given too, no table is printed and the exit code is 2. Otherwise the samples, refusals and exit codes are the same as without it, and a refusal still names the instrument's own bin.
 
 ## The summary
 
@@ -85,6 +104,12 @@ For every record, from its own bytes:
 - In the bin table, an accepted sample's row is its number and then those shares, in decimal and in the bins' order.
 - No row is made for a refused sample, and it's reported once. The reason is its first bad bin with that bin's flaw, or else that every fraction is zero.
 
+For every record and every N of `--merge`:
+
+- All of the above holds, with the merged bins in the row and the instrument's own in a refusal. A merged bin's exact share is the sum of its bins' exact shares, and no sediment is lost or counted twice.
+- The merged shares are the sums of the ordinary table's cells whenever those sums keep the rounding rules above.
+- `--merge 1` makes the same rows as no option does.
+
 For every summary, from its record's own bytes, and before its figures are written as text:
 
 - A record is accepted or refused by the same rule as for the bin table, with the same report.
@@ -109,12 +134,13 @@ The prover can't reason about a float that's made from bits. So the build reads 
 ## What's only tested
 
 - That the heading and each finished row reach standard output, with nothing else, and that a table which couldn't be written exits with 3.
-- The wording of the heading and of the messages, which includes the bins' names and printing a refusal's number, offset and reason.
+- The wording of the heading and of the messages, which includes the names of bins and merged bins, and printing a refusal's number, offset and reason.
 - Opening the file and fetching its header, and that a sound file is decoded to its end and exits with 0 or 1.
+- Reading N from the command line, and refusing a bad one, or `--merge` with `--summary`.
 - That a bad command line or a damaged file exits with 2, as does a file that's cut short while it's being read.
 - The summary's sizes, which use floats. That includes their accuracy, and that D10 is never above D50, nor D50 above D90.
 - The four statistics' formulas, which use exact fractions, and writing a summary's row, with its rounding to three decimals.
 - That `--summary` accepts any bins within phi -12 to 20, and otherwise prints no heading and exits with 2.
 - That the built program reads all 65,536 patterns as the build did.
 
-Whole runs are compared with a plain model, and with Python's 16-bit floats and exact fractions, up to 65,535 bins. Summaries are compared with Python's exact fractions, and their sizes with its 40-digit decimals. Offsets are tested past 4 GiB, from a file and from a pipe.
+Whole runs are compared with a plain model, and with Python's 16-bit floats and exact fractions, up to 65,535 bins. So are merged bins. Summaries are compared with Python's exact fractions, and their sizes with its 40-digit decimals. Offsets are tested past 4 GiB, from a file and from a pipe.

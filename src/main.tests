@@ -550,3 +550,19 @@ test "merging keeps the samples, messages and exit code, and --merge 1 keeps eve
     }
   })
 }
+
+test "the merged table in README.md" with scenarios {
+  stdout = """
+    sample,phi 0 to 1,phi 1 to 2
+    101,3000,7000
+    102,6667,3333
+    105,1429,8571
+
+    """
+  stderr = """
+    refused sample 103 at byte 40: the fraction for phi 1 to 1.5 is NaN
+    refused sample 104 at byte 52: all of its fractions are zero
+
+    """
+  expect_merged(beach, 2, stdout, 1, stderr)
+}
