@@ -29,7 +29,7 @@ Give `-` as the file to read standard input. It holds one record at a time, and 
 | 3 | The table or the list of refusals couldn't be written in full. |
 | 141 | The program that was reading the table stopped early, as `head` does. |
 
-Don't change a file while it's being read. One that becomes too short is reported, but one that's overwritten in place isn't noticed: the table can mix both versions, even within a row, and the exit code can still be 0.
+Don't change a file while it's being read. One that becomes too short is reported, but one that's overwritten in place isn't noticed: the table can mix both versions, even within a row, and the exit code can still be 0. Data that's added to its end isn't noticed either.
 
 ## Merging bins
 
@@ -95,14 +95,14 @@ The records follow with no padding. Each has a u32 sample number, and then an IE
 
 ## What's proved
 
-For every record, from its own bytes:
+For every record:
 
 - It's accepted exactly when none of its fractions is a NaN, infinite or negative, and at least one is above zero.
 - An accepted sample's bins add up to exactly 10,000, and each gets the floor of its exact share, or one more.
 - The bins that get one more have the largest remainders, and a tie goes to the lower index.
 - An empty bin stays at 0, and a fuller bin never gets less than an emptier one.
 - In the bin table, an accepted sample's row is its number and then those shares, in decimal and in the bins' order.
-- No row is made for a refused sample, and it's reported once. The reason is its first bad bin with that bin's flaw, or else that every fraction is zero.
+- A refused sample gets no row, and is reported once. The reason is its first bad bin and what's wrong with it, or else that every fraction is zero.
 
 For every record and every N of `--merge`:
 
@@ -110,37 +110,36 @@ For every record and every N of `--merge`:
 - The merged shares are the sums of the ordinary table's cells whenever those sums keep the rounding rules above.
 - `--merge 1` makes the same rows as no option does.
 
-For every summary, from its record's own bytes, and before its figures are written as text:
+For every summary, before its figures are written as text:
 
 - A record is accepted or refused by the same rule as for the bin table, with the same report.
-- The total comes from the exact sum of the fractions.
+- The fractions are added up exactly. Turning that sum into the total column is only tested.
 - The four classes add up to exactly 10,000, and each gets the floor of its exact share, or one more. Those that get one more have the largest remainders, a tie goes to the coarser class, and a class with no sediment shows 0.
-- Exactly N% of the sample is coarser than each pN, which is the middle of any run of empty bins where that holds.
-- p10 is below p50, and p50 below p90. Turning those into D90, D50 and D10 is only tested.
-- Empty bins at either end change nothing that the row is made from, as long as they lie within phi -12 to 20.
+- The percentiles are exact and in order: 10% of the sample is coarser than p10, and so on. One that could be anywhere in a run of empty bins is put in its middle. Working out the sizes and statistics from them is only tested.
+- Adding empty bins at either end, within phi -12 to 20, changes neither the sum, the classes nor the percentiles.
 
 For every input, as long as it doesn't change while it's read:
 
-- Given its bytes, a header is accepted exactly when it fits the format above, and each of its fields is read from the right bytes.
+- Once it's been read, a header is accepted exactly when it fits the format above. Each of its fields comes from the right bytes.
 - The records are taken once each and in order, and a refusal is given the offset at which its record begins.
 - Unless a read fails, a record is only reported as cut short if it really is.
-- Once the command line is accepted, a run that exits with 0 or 1 has decoded every record that the header promises, and nothing follows them. It's 0 exactly when all were accepted.
-- If a refusal can't be written, the exit code is 3.
+- Apart from `--help`, a run that exits with 0 or 1 has decoded every record that the header promises, and the file has nothing after them. The code is 0 if all were accepted, and 1 if not.
+- If a refusal can't be written, the exit code is 3, unless the table's reader stops early and so ends the run with 141.
 - No sample is summarized if a bin lies outside phi -12 to 20.
 - No input crashes the program, unless memory runs out.
 
-The prover can't reason about a float that's made from bits. So the build reads all 65,536 patterns and compares each with IEEE 754's definition, and the proofs go on from that result. They trust the compiler, Stet's standard library and the operating system.
+The proofs rely on each 16-bit float being read correctly. The build checks that by trying all 65,536 of them against IEEE 754's definition. The proofs also trust the compiler, Stet's standard library and the operating system.
 
 ## What's only tested
 
 - That the heading and each finished row reach standard output, with nothing else, and that a table which couldn't be written exits with 3.
 - The wording of the heading and of the messages, which includes the names of bins and merged bins, and printing a refusal's number, offset and reason.
 - Opening the file and fetching its header, and that a sound file is decoded to its end and exits with 0 or 1.
-- Reading N from the command line, and refusing a bad one, or `--merge` with `--summary`.
+- That the file and the options are taken from the command line as given, and that a bad N is refused, as is `--merge` with `--summary`.
 - That a bad command line or a damaged file exits with 2, as does a file that's cut short while it's being read.
 - The summary's sizes, which use floats. That includes their accuracy, and that D10 is never above D50, nor D50 above D90.
-- The four statistics' formulas, which use exact fractions, and writing a summary's row, with its rounding to three decimals.
+- The four statistics' formulas, which use exact fractions, and writing a summary's row, with its total and its rounding to three decimals.
 - That `--summary` accepts any bins within phi -12 to 20, and otherwise prints no heading and exits with 2.
-- That the built program reads all 65,536 patterns as the build did.
+- That the built program reads all 65,536 floats as the build did.
 
 Whole runs are compared with a plain model, and with Python's 16-bit floats and exact fractions, up to 65,535 bins. So are merged bins. Summaries are compared with Python's exact fractions, and their sizes with its 40-digit decimals. Offsets are tested past 4 GiB, from a file and from a pipe.
