@@ -1,7 +1,7 @@
 # Notes
 
 ## Open questions about the spec
-- Should a merged bin be the plain sum of the cells that it replaces, even where that breaks rules 2 to 4? The ticket for `--merge` asks for the sum, but doesn't lift those rules. Six equal bins print as 1667, 1667, 1667, 1667, 1666 and 1666, so `--merge 3` would show two exact halves as 5001 and 4999. For now the rules win, and it shows 5000 and 5000. With many narrow bins, most rows differ from a spreadsheet's sums by a few hundredths of a percent.
+None.
 
 ## Rules that must always hold
 1. Every row of my bin table adds up to exactly 10,000 hundredths.

@@ -5,6 +5,7 @@ import ./header { Header }
 pub const zero: u16 = 0x0000
 pub const minus_zero: u16 = 0x8000
 pub const smallest: u16 = 0x0001
+pub const sixth: u16 = 0x3155
 pub const quarter: u16 = 0x3400
 pub const one_half: u16 = 0x3800
 pub const one: u16 = 0x3c00

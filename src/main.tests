@@ -474,7 +474,7 @@ test "merging at least as many bins as there are gives a single bin" with scenar
 
 test "two exact halves are shown as halves, though their cells add up to 5001 and 4999"
     with scenarios {
-  input = samples_from(0, 1, [List.filled(6, quarter)])
+  input = samples_from(0, 1, [List.filled(6, instrument.sixth)])
   expect_merged(input, 3, "sample,phi 0 to 3,phi 3 to 6\n1,5000,5000\n")
 }
 
