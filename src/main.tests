@@ -566,3 +566,79 @@ test "the merged table in README.md" with scenarios {
     """
   expect_merged(beach, 2, stdout, 1, stderr)
 }
+
+const beach_heading = "sample,phi 0 to 0.5,phi 0.5 to 1,phi 1 to 1.5,phi 1.5 to 2\n"
+
+const beach_refusals = "refused sample 103 at byte 40: the fraction for phi 1 to 1.5 is NaN\n"
+  + "refused sample 104 at byte 52: all of its fractions are zero\n"
+
+fn warning(number: Int, offset: Int, total: Str) -> Text {
+  "suspect sample {number} at byte {offset}: its fractions add up to {total}, not 1\n"
+}
+
+fn expect_table(input: [u8], stdout: Str, exit_code: u8, stderr: Str) {
+  expected = CommandResult { exit_code, stdout, stderr }
+  with_tool(() => {
+    write_file("in", input)
+    expect run_command("in") == expected
+    expect run_command("-", input: input) == expected
+  })
+}
+
+test "a record with a flipped bit is suspect" with scenarios {
+  var input = copy beach
+  input[21] ^= 0x40
+  rows = "101,9999,0,1,0\n102,3334,3333,3333,0\n105,0,1429,2857,5714\n"
+  stderr = "suspect sample 101 at byte 16: its fractions add up to 6552.900, not 1\n"
+  expect_table(input, beach_heading + rows, 1, stderr + beach_refusals)
+}
+
+test "a record whose end was zeroed is suspect" with scenarios {
+  input = concat([beach[..36], [0, 0, 0, 0], beach[40..]])
+  rows = "101,1000,2000,3999,3001\n102,5000,5000,0,0\n105,0,1429,2857,5714\n"
+  expect_table(input, beach_heading + rows, 1, warning(102, 28, "0.667") + beach_refusals)
+}
+
+const four_bin_heading = "sample,phi 0 to 1,phi 1 to 2,phi 2 to 3,phi 3 to 4\n"
+
+fn sound_file() -> List<u8> {
+  samples_from(0, 1, [
+    [0x3000, quarter, one_half, 0x3000],
+    [quarter, quarter, quarter, quarter],
+    [zero, quarter, quarter, one_half],
+  ])
+}
+
+test "a suspect sample keeps its row, and doesn't change the exit code" with scenarios {
+  var input = sound_file()
+  input[21] ^= 0x40
+  rows = "1,9999,0,1,0\n2,2500,2500,2500,2500\n3,0,2500,2500,5000\n"
+  expect_table(input, four_bin_heading + rows, 0, warning(1, 16, "8192.875"))
+}
+
+test "a merged table warns of a suspect sample" with scenarios {
+  input = concat([sound_file()[..36], [0, 0, 0, 0], sound_file()[40..]])
+  stdout = "sample,phi 0 to 2,phi 2 to 4\n1,3750,6250\n2,10000,0\n3,2500,7500\n"
+  expect_merged(input, 2, stdout, 0, warning(2, 28, "0.500"))
+}
+
+test "a total of 0.949 is suspect, and 0.953 isn't" with scenarios {
+  input = samples_from(0, 1, [[0x3b00, 0x2c00, 0x2400], [0x3b00, 0x2c00, 0x2200]])
+  stdout = "sample,phi 0 to 1,phi 1 to 2,phi 2 to 3\n1,9180,656,164\n2,9218,658,124\n"
+  expect_table(input, stdout, 0, warning(2, 26, "0.949"))
+}
+
+test "a total of 1.051 is suspect, and 1.047 isn't" with scenarios {
+  input = samples_from(0, 1, [
+    [instrument.one, 0x2a00, zero],
+    [one_half, nan, one_half],
+    [instrument.one, 0x2a00, 0x1c00],
+  ])
+  rows = """
+    1,1.047,0,10000,0,0,520.443,695.712,930.006,0.523,0.321,0.000,0.738
+    3,1.051,0,10000,0,0,519.176,694.771,929.755,0.525,0.322,0.000,0.738
+
+    """
+  refused = "refused sample 2 at byte 26: the fraction for phi 1 to 2 is NaN\n"
+  expect_summary(input, rows, 1, refused + warning(3, 36, "1.051"))
+}
