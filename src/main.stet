@@ -86,10 +86,18 @@ fn print_record(
     }
   }
 
+  // A suspect record's row isn't even made until its warning is out, or is known to be lost.
+  spec is_safe_to_show = not record.is_suspect(bytes, file.bin_count)
+  claim before report.add_row(_, _, _) { is_safe_to_show or Stderr.write called }
+  claim before report.summary_row(_, _) { is_safe_to_show or Stderr.write called }
+
   // A refused record gets no row, and one report, which has its number, its offset and the reason.
   claim before report.add_row(_, _, _) { record.is_acceptable(bytes, file.bin_count) }
   claim before report.summary_row(_, _) { record.is_acceptable(bytes, file.bin_count) }
-  claim if succeeds { Stderr.write.calls.size == Int(not result) }
+  claim if succeeds {
+    Stderr.write.calls.size == Int(not result or record.is_suspect(bytes, file.bin_count))
+  }
+
   claim is_refusal_lost == (old is_refusal_lost or Stderr.write returned :failed(_))
   claim before Stderr.write(line) {
     any record.decode(_, _) failed refusal {

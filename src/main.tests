@@ -184,9 +184,11 @@ test "a reader that goes away ends the tool with 141" with scenarios {
   })
 }
 
-// Most bit patterns would get a record refused, so this leans toward valid ones, zeros and ties.
-type Fraction = any_pattern(u16) | valid(ValidPattern) | empty | tied
+// Most bit patterns would get a record refused, so this leans toward valid ones, zeros, ties and
+// totals near 1.
+type Fraction = any_pattern(u16) | valid(ValidPattern) | empty | tied | near_half(NearHalf)
 type ValidPattern = u16 where it < 0x7c00
+type NearHalf = u16 where 0x3700 <= it <= 0x3880  // from 0.4375 to 0.5625
 
 fn Fraction.bits(self) -> u16 {
   match self {
@@ -194,6 +196,7 @@ fn Fraction.bits(self) -> u16 {
     :valid(bits) => bits
     :empty => zero
     :tied => quarter
+    :near_half(bits) => bits
   }
 }
 
@@ -208,6 +211,9 @@ test "a whole run matches the model" (samples: List<(u32, [Fraction; 3])>) with 
     } else {
       cells = model.largest_remainder(model.values(patterns)).map(share => "{share}")
       expected.stdout += "{number},{cells.join(",")}\n"
+      if model.suspect_total(patterns) is some(total) {
+        expected.stderr += warning(number, 16 + 10 * index, total)
+      }
     }
   }
 

@@ -47,6 +47,14 @@ pub fn reason_to_refuse(patterns: [u16]) -> Text? {
   if values(patterns).sum() == 0 { "all of its fractions are zero" } else { none }
 }
 
+// Returns the total as it's written, if it's below 0.95 or above 1.05.
+pub fn suspect_total(patterns: [u16]) -> Text? {
+  (total, one) = (values(patterns).sum(), 1 << 24)
+  if (total - one).abs() * 20 <= one { return none }
+  thousandths = (total * 1000 + one / 2) / one
+  "{thousandths / 1000}.{(thousandths % 1000).zero_pad(3)}"
+}
+
 // Cuts each bin into slices that are one ten-thousandth of a phi wide, so none straddles a class.
 pub fn classes(first_edge: Int, bin_width: Int, weights: [Int]) -> List<Int> {
   var amounts = [0; 4]

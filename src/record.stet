@@ -53,6 +53,11 @@ pub spec fn is_acceptable(record: [u8], bin_count: Int) -> Bool {
     and any bin in 0..bin_count { steps_of(bits_in(record, bin)) > 0 }
 }
 
+// The fractions' exact total is below 0.95 or above 1.05.
+pub spec fn is_suspect(record: [u8], bin_count: Int) -> Bool {
+  not (95 << 24 <= 100 * weights_in(record, bin_count).sum() <= 105 << 24)
+}
+
 // A refusal names the first bad bin and that bin's flaw, or else every fraction is 0 or -0.
 pub spec fn is_reason(refusal: Refusal, record: [u8], bin_count: Int) -> Bool {
   match refusal {

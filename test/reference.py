@@ -44,6 +44,14 @@ def reason_to_refuse(values, names):
     return None if any(values) else "all of its fractions are zero"
 
 
+def suspect_total(values):
+    """The total as it's written, if it's below 0.95 or above 1.05."""
+    total = sum(map(Fraction, values))
+    if Fraction("0.95") <= total <= Fraction("1.05"):
+        return None
+    return Decimal(math.floor(total * 1000 + Fraction(1, 2))).scaleb(-3)
+
+
 def check(samples, repeats=1, first_edge=-10_000, width=1250, merge=None):
     """Decodes a file that has these samples' bit patterns, `repeats` times over."""
     bins = len(samples[0])
@@ -52,16 +60,19 @@ def check(samples, repeats=1, first_edge=-10_000, width=1250, merge=None):
     group_size = merge or 1
     kept = edges[:-1:group_size] + edges[-1:]
     columns = [f"phi {coarse} to {fine}" for coarse, fine in zip(kept, kept[1:])]
-    records, rows, refused = [], [], []
+    records, rows, reported = [], [], []
     for index, patterns in enumerate(samples):
         number = random.getrandbits(32)
         record = struct.pack(f"<I{bins}H", number, *patterns)
         records.append(record)
         values = struct.unpack_from(f"<{bins}e", record, 4)
         if reason := reason_to_refuse(values, names):
-            refused.append((index, number, reason))
+            reported.append(("refused", index, number, reason))
         else:
             rows.append(",".join(map(str, [number, *merged_row(values, group_size)])) + "\n")
+            if (total := suspect_total(values)) is not None:
+                reason = f"its fractions add up to {total}, not 1"
+                reported.append(("suspect", index, number, reason))
 
     with open("in", "wb") as file:
         file.write(struct.pack("<4sIiHH", b"LSZ1", len(samples) * repeats, first_edge, width, bins))
@@ -73,13 +84,13 @@ def check(samples, repeats=1, first_edge=-10_000, width=1250, merge=None):
     assert heading == ",".join(["sample", *columns]) + "\n", f"wrong heading for {bins} bins"
     assert table == rows * repeats, f"wrong table for {bins} bins"
     reports = [
-        f"refused sample {number} at byte "
+        f"{verdict} sample {number} at byte "
         f"{HEADER_SIZE + (repeat * len(samples) + index) * (4 + 2 * bins)}: {reason}\n"
         for repeat in range(repeats)
-        for index, number, reason in refused
+        for verdict, index, number, reason in reported
     ]
-    assert run.stderr.decode() == "".join(reports), f"wrong refusals for {bins} bins"
-    assert run.returncode == (1 if refused else 0)
+    assert run.stderr.decode() == "".join(reports), f"wrong messages for {bins} bins"
+    assert run.returncode == (1 if len(rows) < len(samples) else 0)
 
 
 def random_sample(bins):
@@ -100,10 +111,22 @@ def flawed_samples(bins, first_bad):
         yield patterns
 
 
+def adding_up_to(steps):
+    """Three fractions whose total is exactly this many steps of 2^-24."""
+    parts = [steps >> 14 << 14, steps & 0x3FF8, steps & 7]
+    return struct.unpack("<3H", struct.pack("<3e", *(part / 2**24 for part in parts)))
+
+
 random.seed(1)
 
 # Every bit pattern, beside a fraction of about its size.
 check([[bits, bits & 0x7800] for bits in range(0x10000)])
+
+# The totals that are nearest to 0.95, 1 and 1.05, on both sides.
+for percent in [95, 100, 105]:
+    nearest = [adding_up_to(percent * 2**24 // 100 + steps) for steps in range(-20, 21)]
+    check(nearest)
+    check(nearest, merge=2)
 
 # Every length of the vector loops' tails.
 for bins in range(1, 41):

@@ -77,7 +77,20 @@ def check(samples, first_edge, width, repeats=1):
     header = struct.pack("<4sIiHH", b"LSZ1", len(samples) * repeats, first_edge, width, bins)
     command = [os.environ["PROGRAM"], "--summary", "-"]
     run = subprocess.run(command, input=header + b"".join(records) * repeats, capture_output=True)
-    assert (run.returncode, run.stderr) == (0, b"")
+    assert run.returncode == 0
+
+    totals = [sum(map(Fraction, struct.unpack_from(f"<{bins}e", record, 4))) for record in records]
+    endings = {
+        number: f"its fractions add up to {three_decimals(total)}, not 1\n"
+        for number, total in enumerate(totals)
+        if abs(total - 1) > Fraction("0.05")
+    }
+    warnings = [
+        f"suspect sample {number} at byte {16 + index * len(records[0])}: {endings[number]}"
+        for index, number in enumerate([*range(len(samples))] * repeats)
+        if number in endings
+    ]
+    assert run.stderr.decode() == "".join(warnings), f"wrong warnings for {bins} bins"
 
     rows = run.stdout.decode().splitlines()[1:]
     assert len(rows) == len(samples) * repeats and rows == rows[: len(samples)] * repeats
