@@ -12,14 +12,16 @@ None.
 6. No sample goes missing silently: each is a row or a refusal, in the file's order, and I'm told if the file is cut short.
 7. My four classes add up to exactly 10,000. Each gets the floor of its exact share or one more, and a class with no sediment shows 0.
 8. D10 is never above D50, nor D50 above D90, and empty bins at either end of a sample never change its summary.
-9. The summary has the same samples as the bin table, in the same order, with the same refusals.
+9. The summary has the same samples as the bin table, in the same order, with the same refusals and warnings.
 10. `--merge 1` gives exactly the table that I get without it.
-11. Merging never changes which samples are in the table, their order, or the refusals.
+11. Merging never changes which samples are in the table, their order, the refusals or the warnings.
+12. A sample whose total is outside 0.95 to 1.05 never gets a row without my being warned, or the run failing. I'm warned of no other sample.
 
 ## Other rules
 - -0 is zero, and isn't negative. A record that has only 0 and -0 is refused as all zero.
 - Shares are scaled by the record's own total, whatever it is, so a fraction above 1 is accepted.
-- The file's layout is the one in README.md. It has no checksum, so damage that turns one valid fraction into another isn't refused.
+- The file's layout is the one in README.md.
+- A warning is written just before its sample's row.
 - A file that's overwritten during a run needn't be noticed.
 - `--summary` needs every bin's edges within phi -12 to 20, or it prints no table and exits with 2. That goes by the header alone, so it applies to empty bins too, and to a file with no records.
 - Rules 1 to 4 hold for merged bins too. A merged bin's exact share is the sum of its bins' exact shares, and it's rounded once. A row is the sums of the unmerged cells whenever those sums keep the rules.
@@ -29,7 +31,7 @@ None.
 - A percentile that holds all across a run of empty bins is the middle of the run.
 - A record with several bad fractions is refused once, for the first of them. -infinity is reported as infinite, and a NaN as NaN whatever its sign.
 - If a file is cut short or has extra data, the whole records before that point are still printed, and the exit code is 2 even if some were refused.
-- If the table or the list of refusals can't be written in full, the exit code is 3, even if the file is also cut short or has extra data, and that damage isn't reported. If the table's reader goes away, it's 141, with no message.
-- If a refusal can't be written, the table is still finished.
+- If the table, a refusal or a warning can't be written in full, the exit code is 3, even if the file is also cut short or has extra data, and that damage isn't reported. If the table's reader goes away, it's 141, with no message.
+- If a refusal or a warning can't be written, the table is still finished.
 - Sample numbers needn't be unique or in order.
 - A file with no records gives just the heading, and exits with 0.

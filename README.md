@@ -23,11 +23,28 @@ Give `-` as the file to read standard input. It holds one record at a time, and 
 
 | Exit code | Meaning |
 |-|-|
-| 0 | Every sample is in the table. |
+| 0 | Every sample is in the table, though some may be suspect. |
 | 1 | Some samples were refused, and all the others are in the table. |
 | 2 | The command line is wrong, or the file can't be read, has a bad header, is cut short or goes on after its last record. Or `--summary` was given, and a bin lies outside phi -12 to 20. |
-| 3 | The table or the list of refusals couldn't be written in full. |
+| 3 | The table, a refusal or a warning couldn't be written in full. |
 | 141 | The program that was reading the table stopped early, as `head` does. |
+
+## When rows can't be trusted
+
+These messages go to standard error, and are the same with `--merge` or `--summary`.
+
+### A suspect sample
+
+    suspect sample 101 at byte 16: its fractions add up to 6552.900, not 1
+
+The sample's fractions add up to less than 0.95 or more than 1.05, so its record is probably damaged. It keeps its row, which is scaled to 10,000 like any other, and the exit code doesn't change, so read the warnings even after a 0. They come with the refusals, in the file's order. The exact total decides, but it's written as in the summary, so one that's just outside can show as 0.950 or 1.050.
+
+### What isn't noticed
+
+The format has no checksum, so a run with no message doesn't show that a file is sound.
+
+- Damage that leaves a sample's total near 1 isn't noticed, and nor is a damaged sample number.
+- A damaged first edge or bin width in the header isn't noticed, and it shifts every summary. The summary doesn't name the bins, so **check the bin table's heading** against the instrument's bins.
 
 Don't change a file while it's being read. One that becomes too short is reported, but one that's overwritten in place isn't noticed: the table can mix both versions, even within a row, and the exit code can still be 0. Data that's added to its end isn't noticed either.
 
@@ -48,7 +65,7 @@ Merging starts from the coarse end. If fewer than N bins are left at the fine en
 
 **A merged bin can differ from the sum of its cells in the ordinary table.** Those cells are already rounded, and adding them up adds up their errors. Six equal bins print as 1667, 1667, 1667, 1667, 1666 and 1666, whose halves add up to 5001 and 4999, but `--merge 3` shows 5000 and 5000. It adds the exact shares, and rounds them once by largest remainder, so each merged bin gets the floor of its exact share or one more. With many narrow bins, expect most rows to differ from a spreadsheet's sums by a few hundredths of a percent.
 
-The option can come before or after the file. N is a whole number from 1 to 65535. If it's missing or anything else, or `--summary` is given too, no table is printed and the exit code is 2. Otherwise the samples, refusals and exit codes are the same as without it, and a refusal still names the instrument's own bin.
+The option can come before or after the file. N is a whole number from 1 to 65535. If it's missing or anything else, or `--summary` is given too, no table is printed and the exit code is 2. Otherwise the samples, refusals, warnings and exit codes are the same as without it, and a refusal still names the instrument's own bin.
 
 ## The summary
 
@@ -65,7 +82,7 @@ Everything comes from the bins' exact shares, with each bin's sediment spread ev
 
 | Column | Holds |
 |-|-|
-| total | The sum of the record's fractions as stored. One that's far from 1 suggests a damaged record. |
+| total | The sum of the record's fractions as stored. One that's outside 0.95 to 1.05 gets a warning. |
 | gravel, sand, silt, clay | The shares below phi -1, from -1 to 4, from 4 to 8 and above 8, in hundredths of a percent. A bin that straddles boundaries is split by the width that lies in each class. |
 | D10 um, D50 um, D90 um | The sizes in micrometres that 10%, 50% and 90% are *finer* than. They come from p90, p50 and p10, and the size at phi p is 1000 / 2^p. |
 | mean phi | (p16 + p50 + p84) / 3 |
@@ -77,7 +94,7 @@ The last four are Folk and Ward's statistics. For example, sample 102 has a thir
 
 The classes are rounded by largest remainder, and a tie goes to the coarser class. They add up to exactly 10,000, and can differ a little from sums of the bin table's cells. The other figures are rounded once, to three decimals, with halves away from zero. A size within a millionth of a micrometre of a half may round either way.
 
-Every bin has to lie within phi -12 to 20, even an empty one, or no table is printed. Otherwise refusals and exit codes are the same as for the bin table. A million samples of 100 bins take about 5 seconds.
+Every bin has to lie within phi -12 to 20, even an empty one, or no table is printed. Otherwise refusals, warnings and exit codes are the same as for the bin table. A million samples of 100 bins take about 5 seconds.
 
 ## The file format
 
@@ -103,6 +120,7 @@ For every record:
 - An empty bin stays at 0, and a fuller bin never gets less than an emptier one.
 - In the bin table, an accepted sample's row is its number and then those shares, in decimal and in the bins' order.
 - A refused sample gets no row, and is reported once. The reason is its first bad bin and what's wrong with it, or else that every fraction is zero.
+- An accepted sample gets a warning exactly when its fractions' exact total is below 0.95 or above 1.05. It gets just one, before its row is made, from its own number, offset and total.
 
 For every record and every N of `--merge`:
 
@@ -112,7 +130,7 @@ For every record and every N of `--merge`:
 
 For every summary, before its figures are written as text:
 
-- A record is accepted or refused by the same rule as for the bin table, with the same report.
+- A record is accepted, refused or warned of by the same rules as for the bin table, with the same report.
 - The fractions are added up exactly. Turning that sum into the total column is only tested.
 - The four classes add up to exactly 10,000, and each gets the floor of its exact share, or one more. Those that get one more have the largest remainders, a tie goes to the coarser class, and a class with no sediment shows 0.
 - The percentiles are exact and in order: 10% of the sample is coarser than p10, and so on. One that could be anywhere in a run of empty bins is put in its middle. Working out the sizes and statistics from them is only tested.
@@ -121,10 +139,10 @@ For every summary, before its figures are written as text:
 For every input, as long as it doesn't change while it's read:
 
 - Once it's been read, a header is accepted exactly when it fits the format above. Each of its fields comes from the right bytes.
-- The records are taken once each and in order, and a refusal is given the offset at which its record begins.
+- The records are taken once each and in order, and a refusal or a warning is given the offset at which its record begins.
 - Unless a read fails, a record is only reported as cut short if it really is.
 - Apart from `--help`, a run that exits with 0 or 1 has decoded every record that the header promises, and the file has nothing after them. The code is 0 if all were accepted, and 1 if not.
-- If a refusal can't be written, the exit code is 3, unless the table's reader stops early and so ends the run with 141.
+- If a refusal or a warning can't be written, the exit code is 3, unless the table's reader stops early and so ends the run with 141.
 - No sample is summarized if a bin lies outside phi -12 to 20.
 - No input crashes the program, unless memory runs out.
 
@@ -133,7 +151,7 @@ The proofs rely on each 16-bit float being read correctly. The build checks that
 ## What's only tested
 
 - That the heading and each finished row reach standard output, with nothing else, and that a table which couldn't be written exits with 3.
-- The wording of the heading and of the messages, which includes the names of bins and merged bins, and printing a refusal's number, offset and reason.
+- The wording of the heading and of the messages, which includes the names of bins and merged bins, and printing a refusal's or a warning's number, offset, reason and total.
 - Opening the file and fetching its header, and that a sound file is decoded to its end and exits with 0 or 1.
 - That the file and the options are taken from the command line as given, and that a bad N is refused, as is `--merge` with `--summary`.
 - That a bad command line or a damaged file exits with 2, as does a file that's cut short while it's being read.

@@ -32,6 +32,9 @@ pub spec fn steps_of(bits: u16) -> Int {
   (1024 + mantissa_of(bits)) << (exponent_of(bits) - 1)
 }
 
+// The weight of a fraction of 1.
+pub const unit_weight = 1 << 24
+
 // Every finite F16 is a whole multiple of the smallest one, 2^-24.
 const steps_in_one: F32 = 16_777_216.0
 const largest: F32 = 65_504.0

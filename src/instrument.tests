@@ -7,7 +7,9 @@ pub const minus_zero: u16 = 0x8000
 pub const smallest: u16 = 0x0001
 pub const sixth: u16 = 0x3155
 pub const quarter: u16 = 0x3400
+pub const third: u16 = 0x3555
 pub const one_half: u16 = 0x3800
+pub const two_thirds: u16 = 0x3955
 pub const one: u16 = 0x3c00
 pub const minus_half: u16 = 0xb800
 pub const largest: u16 = 0x7bff

@@ -1,7 +1,7 @@
 // laser-sizer [--summary | --merge N] FILE
 //
-// Prints an instrument file's samples as a table, and reports those that it refuses on standard
-// error. It holds only one record at a time.
+// Prints an instrument file's samples as a table, and reports those that it refuses or suspects on
+// standard error. It holds only one record at a time.
 must not panic
 
 import cli
@@ -15,7 +15,7 @@ import ./rounding
 import ./summary
 
 // Prints a laser sizer's file as CSV, with a row for each sample and a column for each bin, in
-// hundredths of a percent. Refused samples are listed on standard error.
+// hundredths of a percent. Refused and suspect samples are listed on standard error.
 data Options {
   file: cli.FileOrDash,  // the instrument file, or - for standard input
   summary: Bool,  // print each sample's classes, percentiles and statistics in place of its bins
@@ -52,16 +52,16 @@ fn read_header(edit input: io.Reader) -> Header fails Failure {
   file
 }
 
-// Prints a record as a row or a refusal, and returns whether it was accepted. `row` is a buffer
-// that's reused. If a refusal can't be written, it sets `is_refusal_lost` and doesn't fail, since
-// the table can still be finished.
+// Prints a record as a refusal, or as a row after any warning, and returns whether it was accepted.
+// `row` is a buffer that's reused. If a refusal or a warning can't be written, it sets
+// `is_report_lost` and doesn't fail, since the table can still be finished.
 fn print_record(
   file: Header,
   bytes: [u8],
   offset: Int,
   columns: Columns,
   edit row: List<u8>,
-  edit is_refusal_lost: Bool,
+  edit is_report_lost: Bool,
   print: fn([u8]) fails io.Error,
 ) -> Bool fails io.Error {
   require bytes.size == record.size(file.bin_count)
@@ -91,26 +91,43 @@ fn print_record(
   claim before report.add_row(_, _, _) { is_safe_to_show or Stderr.write called }
   claim before report.summary_row(_, _) { is_safe_to_show or Stderr.write called }
 
-  // A refused record gets no row, and one report, which has its number, its offset and the reason.
+  // A refused record gets no row.
   claim before report.add_row(_, _, _) { record.is_acceptable(bytes, file.bin_count) }
   claim before report.summary_row(_, _) { record.is_acceptable(bytes, file.bin_count) }
+
+  // A refused or suspect record gets one report, which has its number, its offset and the reason.
   claim if succeeds {
     Stderr.write.calls.size == Int(not result or record.is_suspect(bytes, file.bin_count))
   }
 
-  claim is_refusal_lost == (old is_refusal_lost or Stderr.write returned :failed(_))
+  claim is_report_lost == (old is_report_lost or Stderr.write returned :failed(_))
   claim before Stderr.write(line) {
-    any record.decode(_, _) failed refusal {
-      record.is_reason(refusal, bytes, file.bin_count)
-        and line == report.refusal_line(file, bytes.load_le32(0), offset, refusal).bytes
+    if record.is_acceptable(bytes, file.bin_count) {
+      any report.warning_line(sample, at, total_weight) returned warning {
+        record.is_suspect(bytes, file.bin_count)
+          and (sample, at) == (bytes.load_le32(0), offset)
+          and total_weight == record.weights_in(bytes, file.bin_count).sum()
+          and line == warning.bytes
+      }
+    } else {
+      any record.decode(_, _) failed refusal {
+        record.is_reason(refusal, bytes, file.bin_count)
+          and line == report.refusal_line(file, bytes.load_le32(0), offset, refusal).bytes
+      }
     }
   }
 
   number = record.sample_number(bytes)
   weights = record.decode(bytes, file.bin_count) catch refusal {
     line = report.refusal_line(file, number, offset, refusal)
-    if Stderr.write(line) is :failed(_) { is_refusal_lost = true }
+    if Stderr.write(line) is :failed(_) { is_report_lost = true }
     return false
+  }
+
+  total = weights.sum()
+  if not record.is_near_one(total) {
+    line = report.warning_line(number, offset, total)
+    if Stderr.write(line) is :failed(_) { is_report_lost = true }
   }
 
   row.clear()
@@ -131,7 +148,7 @@ fn print_records(
   edit input: io.Reader,
   file: Header,
   columns: Columns,
-  edit is_refusal_lost: Bool,
+  edit is_report_lost: Bool,
   print: fn([u8]) fails io.Error,
 ) -> Bool fails Failure | io.Error {
   proved require input.position() == 16 and input.end == system.no_limit
@@ -155,7 +172,7 @@ fn print_records(
   }
 
   claim if succeeds { result == (print_record never returned false) }
-  claim is_refusal_lost == (old is_refusal_lost or Stderr.write returned :failed(_))
+  claim is_report_lost == (old is_report_lost or Stderr.write returned :failed(_))
 
   // It only stops early if `fill` or `print_record` fails, or the input really is too short.
   claim if fails io.Error(_) { print_record failed _ }
@@ -176,7 +193,7 @@ fn print_records(
 
     // Both flags reflect just the records so far.
     invariant all_accepted == (print_record never returned false)
-    invariant is_refusal_lost == (old is_refusal_lost or Stderr.write returned :failed(_))
+    invariant is_report_lost == (old is_report_lost or Stderr.write returned :failed(_))
 
     offset = input.position()
     available = fill(edit input, size)
@@ -188,7 +205,7 @@ fn print_records(
     }
 
     bytes = input.buffered()[..size]
-    if not print_record(file, bytes, offset, columns, edit row, edit is_refusal_lost, print) {
+    if not print_record(file, bytes, offset, columns, edit row, edit is_report_lost, print) {
       all_accepted = false
     }
 
@@ -238,7 +255,7 @@ fn run(options: Options) -> Bool fails Failure {
   }
 
   columns: Columns = if options.summary { :summary } else { :bins(options.merge.last() else 1) }
-  var all_accepted = true, is_refusal_lost = false, input_failure: Failure? = none
+  var all_accepted = true, is_report_lost = false, input_failure: Failure? = none
   io.with_stdout(print => {
     match columns {
       :bins(group_size) => print(report.heading(file, group_size))
@@ -250,7 +267,7 @@ fn run(options: Options) -> Bool fails Failure {
       edit input,
       file,
       columns,
-      edit is_refusal_lost,
+      edit is_report_lost,
       print,
     ) catch Failure(e) {
       input_failure = e
@@ -260,8 +277,8 @@ fn run(options: Options) -> Bool fails Failure {
     fail :lost_output("the table is incomplete: {e}")
   }
 
-  if is_refusal_lost {
-    fail :lost_output("the list of refused samples is incomplete")
+  if is_report_lost {
+    fail :lost_output("the list of refused and suspect samples is incomplete")
   }
 
   if input_failure is some(failure) { fail failure }

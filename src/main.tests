@@ -1,7 +1,9 @@
 // These tests run the real main on a simulated machine.
 import system { FakeDisk }
 import server/scenarios { CommandResult, run_command, start_command, write_file }
-import ./instrument { infinity, minus_half, minus_zero, nan, one_half, quarter, smallest, zero }
+import ./instrument {
+  infinity, minus_half, minus_zero, nan, one_half, quarter, smallest, third, two_thirds, zero,
+}
 import ./model
 
 fn with_tool(scene: fn()) { scenarios.run(main, autostart: false, scene) }
@@ -12,8 +14,8 @@ const second_row = "4294967295,0,3333,6667\n"
 
 fn good_file() -> List<u8> {
   instrument.file(3, [
-    instrument.record(7, [quarter, quarter, quarter]),
-    instrument.record(0xffff_ffff, [zero, quarter, one_half]),
+    instrument.record(7, [third, third, third]),
+    instrument.record(0xffff_ffff, [zero, third, two_thirds]),
   ])
 }
 
@@ -40,7 +42,7 @@ test "refused samples are reported by offset, and left out of the table" with sc
   input = instrument.file(3, [
     instrument.record(1, [nan, quarter, quarter]),
     instrument.record(2, [quarter, infinity, quarter]),
-    instrument.record(7, [quarter, quarter, quarter]),
+    instrument.record(7, [third, third, third]),
     instrument.record(4, [quarter, quarter, minus_half]),
     instrument.record(5, [zero, minus_zero, zero]),
   ])
@@ -72,9 +74,9 @@ type LongFileOffset = Int where 0 <= it < 16 + 10 * long_count
 
 test "a cut at any byte is reported, even after the file is opened" (cut_at: LongFileOffset)
     with Fs, Disk, FileInfo, FileControl = FakeDisk.new() {
-  one = instrument.record(7, [quarter, quarter, quarter])
+  one = instrument.record(7, [third, third, third])
   io.save("in", instrument.file(3, List.filled(long_count, one)))
-  var input = io.reader("in"), is_refusal_lost = false, table = List<u8>()
+  var input = io.reader("in"), is_report_lost = false, table = List<u8>()
   file = read_header(edit input)
   io.open_to_write("in").resize(cut_at)
 
@@ -83,7 +85,7 @@ test "a cut at any byte is reported, even after the file is opened" (cut_at: Lon
     edit input,
     file,
     :bins(1),
-    edit is_refusal_lost,
+    edit is_report_lost,
     row => table.extend(row),
   ) catch Failure.bad_input(reason) {
     message = reason
@@ -108,7 +110,7 @@ const refusal = "refused sample 8 at byte 16: the fraction for phi 0 to 1 is NaN
 fn file_with_refusal() -> List<u8> {
   instrument.file(3, [
     instrument.record(8, [quarter, nan, quarter]),
-    instrument.record(7, [quarter, quarter, quarter]),
+    instrument.record(7, [third, third, third]),
   ])
 }
 
@@ -293,7 +295,7 @@ test "a summary splits the bins that straddle classes" with scenarios {
     4,1.000,0,1667,6667,1666,2.960,15.625,82.469,6.000,1.838,0.000,0.738
 
     """
-  expect_summary(input, rows)
+  expect_summary(input, rows, 0, warning(3, 36, "0.750"))
 }
 
 test "a summary's percentiles take the middle of a run of empty bins" with scenarios {
@@ -308,7 +310,7 @@ test "a summary's percentiles take the middle of a run of empty bins" with scena
     3,10.000,0,1000,9000,0,17.948,31.250,125.000,4.943,1.049,-0.351,1.603
 
     """
-  expect_summary(input, rows)
+  expect_summary(input, rows, 0, warning(3, 44, "10.000"))
 }
 
 test "a summary's total is the sum of the fractions as stored" with scenarios {
@@ -325,7 +327,11 @@ test "a summary's total is the sum of the fractions as stored" with scenarios {
     4,0.063,0,3333,1667,5000,0.740,11.049,164.938,6.500,3.043,0.000,0.574
 
     """
-  expect_summary(input, rows)
+  stderr = warning(1, 16, "0.750")
+    + warning(2, 26, "16384.500")
+    + warning(3, 36, "0.000")
+    + warning(4, 46, "0.063")
+  expect_summary(input, rows, 0, stderr)
 }
 
 test "a summary leaves out refused samples, and reports them" with scenarios {
@@ -369,7 +375,7 @@ test "only a summary needs bins within phi -12 to 20" with scenarios {
   with_tool(() => {
     write_file("in", samples_from(2, 3, [[instrument.one, 0, 0, 0, 0, 0, instrument.one]]))
     expect run_command("--summary in") == bad_input(out_of_range)
-    expect run_command("in") == CommandResult { stdout }
+    expect run_command("in") == CommandResult { stdout, stderr: warning(1, 16, "2.000") }
   })
 }
 
@@ -464,6 +470,8 @@ fn four_bins() -> List<u8> {
   samples_from(2, 1, [[quarter, quarter, quarter, zero], [0x2e66, 0x3266, 0x3666, quarter]])
 }
 
+const four_bins_warnings = warning(1, 16, "0.750") + warning(2, 28, "0.950")
+
 test "--merge 1 keeps the instrument's bins" with scenarios {
   stdout = """
     sample,phi 2 to 3,phi 3 to 4,phi 4 to 5,phi 5 to 6
@@ -471,11 +479,12 @@ test "--merge 1 keeps the instrument's bins" with scenarios {
     2,1053,2105,4210,2632
 
     """
-  expect_merged(four_bins(), 1, stdout)
+  expect_merged(four_bins(), 1, stdout, 0, four_bins_warnings)
 }
 
 test "merging at least as many bins as there are gives a single bin" with scenarios {
-  expect_merged(four_bins(), each(4, 5, 65_535), "sample,phi 2 to 6\n1,10000\n2,10000\n")
+  stdout = "sample,phi 2 to 6\n1,10000\n2,10000\n"
+  expect_merged(four_bins(), each(4, 5, 65_535), stdout, 0, four_bins_warnings)
 }
 
 test "two exact halves are shown as halves, though their cells add up to 5001 and 4999"
@@ -492,6 +501,7 @@ test "a refusal in a merged table names the instrument's own bin" with scenarios
     [zero, quarter, quarter, one_half],
   ])
   stderr = """
+    suspect sample 1 at byte 16: its fractions add up to 0.750, not 1
     refused sample 2 at byte 28: the fraction for phi 3 to 4 is NaN
     refused sample 3 at byte 40: all of its fractions are zero
 
@@ -536,8 +546,10 @@ test "a --merge that can't be used prints no table, and is named" with scenarios
 
 test "the last of several --merge options is used" with scenarios {
   with_tool(() => {
-    expect run_command("--merge 2 --merge 4 -", input: four_bins())
-      == CommandResult { stdout: "sample,phi 2 to 6\n1,10000\n2,10000\n" }
+    expect run_command("--merge 2 --merge 4 -", input: four_bins()) == CommandResult {
+      stdout: "sample,phi 2 to 6\n1,10000\n2,10000\n",
+      stderr: four_bins_warnings,
+    }
   })
 }
 

@@ -2,7 +2,7 @@
 //
 //   u32       the sample's number
 //   the rest  a 16-bit float for each bin, which is its volume fraction
-import ./fractions { Flaw, flaw_of, steps_of }
+import ./fractions { Flaw, flaw_of, steps_of, unit_weight }
 import ./rounding { Weight }
 
 const number_size = 4
@@ -39,6 +39,11 @@ pub fn decode(record: [u8], bin_count: u16) -> List<Weight> fails Refusal {
 
   if weights.all(weight => weight == 0) { fail :all_zero }
   weights
+}
+
+// Whether a record's total weight is within 5% of 1. If it isn't, the record is probably damaged.
+pub fn is_near_one(total_weight: Int) -> Bool {
+  19 * unit_weight <= 20 * i128(total_weight) <= 21 * unit_weight
 }
 
 // The bit pattern of a bin's fraction.

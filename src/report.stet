@@ -1,6 +1,8 @@
-// Writes the tables, which are CSV with no cell that needs quotes, and the reasons for refusals.
+// Writes the tables, which are CSV with no cell that needs quotes, and the refusals and warnings.
+import ./fractions { unit_weight }
 import ./header { Header }
 import ./merging { GroupSize }
+import ./ratio { Ratio }
 import ./record { Refusal }
 import ./rounding { whole }
 import ./summary { Summary }
@@ -93,4 +95,9 @@ pub fn refusal_line(file: Header, sample_number: u32, offset: Int, refusal: Refu
   }
 
   "refused sample {sample_number} at byte {offset}: {reason}\n"
+}
+
+pub fn warning_line(sample_number: u32, offset: Int, total_weight: Int) -> Text {
+  total = Ratio(total_weight, unit_weight).three_decimals()
+  "suspect sample {sample_number} at byte {offset}: its fractions add up to {total}, not 1\n"
 }

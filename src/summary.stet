@@ -1,5 +1,6 @@
 // Sums a sample up as its total, its classes, three sizes, and Folk and Ward's statistics.
 import ./classes
+import ./fractions { unit_weight }
 import ./header { Header }
 import ./percentiles { ExactPhi, Percent }
 import ./ratio { Ratio }
@@ -74,9 +75,6 @@ pub fn summarize(file: Header, weights: [Weight]) -> Summary {
     p95,
   }
 }
-
-// The weight of a fraction of 1.
-const unit_weight = 1 << 24
 
 pub fn Summary.total(self) -> Ratio { Ratio(@total_weight, unit_weight) }
 

@@ -8,7 +8,7 @@ HEADER_SIZE = 16
 BINS = 65_535
 RECORD_SIZE = 4 + 2 * BINS
 COUNT = 2**32 // RECORD_SIZE + 4  # The last three records begin past 4 GiB.
-NAN, ONE = 0x7E00, 0x3C00
+NAN, HALF = 0x7E00, 0x3800
 
 
 def offset(index):
@@ -36,11 +36,12 @@ def record(number, last_fraction):
 # Every byte of the records is zero, until the last three.
 BLANKS = COUNT - 3
 assert offset(BLANKS) > 2**32
-ending = record(1, NAN) + record(2, ONE) + record(3, 0)
+ending = record(1, NAN) + record(2, HALF) + record(3, 0)
 rows = ["2" + ",0" * (BINS - 1) + ",10000"]
 all_zero = "all of its fractions are zero"
-refusals = [f"refused sample 0 at byte {offset(i)}: {all_zero}" for i in range(BLANKS)] + [
+reports = [f"refused sample 0 at byte {offset(i)}: {all_zero}" for i in range(BLANKS)] + [
     f"refused sample 1 at byte {offset(BLANKS)}: the fraction for phi 65534 to 65535 is NaN",
+    f"suspect sample 2 at byte {offset(BLANKS + 1)}: its fractions add up to 0.500, not 1",
     f"refused sample 3 at byte {offset(BLANKS + 2)}: {all_zero}",
 ]
 
@@ -50,7 +51,7 @@ cut_short = (
     f"laser-sizer: the file is cut short: record {COUNT + 1} of 4294967295, "
     f"at byte {offset(COUNT)}, has 0 of its {RECORD_SIZE} bytes"
 )
-assert decode("-", pieces) == (2, rows, refusals + [cut_short]), "wrong output from a pipe"
+assert decode("-", pieces) == (2, rows, reports + [cut_short]), "wrong output from a pipe"
 
 # From a file with a byte too many. The blank records are a hole, which takes no room on the disk.
 try:
@@ -59,6 +60,6 @@ try:
         file.seek(offset(BLANKS))
         file.write(ending + b"\0")
     extra = f"laser-sizer: there's more data after the last record, at byte {offset(COUNT)}"
-    assert decode("in") == (2, rows, refusals + [extra]), "wrong output from a file"
+    assert decode("in") == (2, rows, reports + [extra]), "wrong output from a file"
 finally:
     os.remove("in")

@@ -2,9 +2,9 @@
 # Tests the output and exit codes of the built program, $PROGRAM. It runs in an empty folder.
 set -eu
 
-# Three bins from -1 phi. Sample 7 has a quarter in each, and sample 8 ends with a NaN.
+# Three bins from -1 phi. Sample 7 has a third in each, and sample 8 ends with a NaN.
 printf 'LSZ1\002\000\000\000\360\330\377\377\020\047\003\000' > in
-printf '\007\000\000\000\000\064\000\064\000\064' >> in
+printf '\007\000\000\000\125\065\125\065\125\065' >> in
 printf '\010\000\000\000\000\064\000\064\000\176' >> in
 
 code=0
@@ -55,11 +55,32 @@ if [ -c /dev/full ]; then
     [ "$code" = 3 ]
   done
   printf 'sample,phi -1 to 0,phi 0 to 1,phi 1 to 2\n7,3334,3333,3333\n' | diff - out
-  grep -q '^7,0.750,' summary
+  grep -q '^7,1.000,' summary
   printf 'sample,phi -1 to 1,phi 1 to 2\n7,6667,3333\n' | diff - merged
 fi
 
-# When both go to one place, the rows and the refusals stay in the file's order.
+# Nor does a warning that couldn't be written. Sample 9 has a quarter in each bin.
+{ head -c 16 in; printf '\011\000\000\000\000\064\000\064\000\064'; head -c 26 in | tail -c 10; } \
+  > suspect_first
+if [ -c /dev/full ]; then
+  for options in '' --summary '--merge 2'; do
+    "$PROGRAM" $options suspect_first > whole 2> err
+    echo 'suspect sample 9 at byte 16: its fractions add up to 0.750, not 1' | diff - err
+    [ "$(wc -l < whole)" -eq 3 ]
+
+    code=0
+    "$PROGRAM" $options suspect_first > out 2> /dev/full || code=$?
+    [ "$code" = 3 ]
+    diff whole out
+  done
+fi
+
+# When both go to one place, the rows and the reports stay in the file's order, and a warning comes
+# before its row.
+"$PROGRAM" suspect_first > both 2>&1
+cut -c 1-7 both > starts
+printf 'sample,\nsuspect\n9,3334,\n7,3334,\n' | diff - starts
+
 code=0
 "$PROGRAM" in > both 2>&1 || code=$?
 [ "$code" = 1 ]
