@@ -660,3 +660,33 @@ test "a total of 1.051 is suspect, and 1.047 isn't" with scenarios {
   refused = "refused sample 2 at byte 26: the fraction for phi 1 to 2 is NaN\n"
   expect_summary(input, rows, 1, refused + warning(3, 36, "1.051"))
 }
+
+const anywhere = "laser-sizer: the damage could be anywhere in the file, so any row may be wrong\n"
+
+test "bytes lost from the middle of the beach sample aren't blamed on its end" with scenarios {
+  with_tool(() => {
+    outcome = run_command("-", input: concat([beach[..22], beach[24..]]))
+    expect outcome.exit_code == 2 and first_column(outcome.stdout).has("894763008")
+    expect outcome.stderr.ends_with("record 5 of 5, at byte 64, has 10 of its 12 bytes\n{anywhere}")
+  })
+}
+
+test "a file that's too short keeps its rows, and says that any may be wrong" with scenarios {
+  input = concat([sound_file()[..22], sound_file()[24..]])
+  rows = "1,1667,6666,1667,0\n872415232,3334,3333,3333,0\n"
+  stderr = warning(1, 16, "0.750")
+    + warning(872415232, 28, "0.750")
+    + "laser-sizer: the file is cut short: record 3 of 3, at byte 40, has 10 of its 12 bytes\n"
+  expect_table(input, four_bin_heading + rows, 2, stderr + anywhere)
+}
+
+test "a file that's too long keeps its rows, and says that any may be wrong" with scenarios {
+  rows = """
+    1,1.000,0,10000,0,0,108.819,210.224,574.349,2.107,0.932,-0.198,1.049
+    2,1.000,0,10000,0,0,82.469,250.000,757.858,2.000,1.225,0.000,0.738
+    3,1.000,0,10000,0,0,71.794,125.000,378.929,2.773,0.919,-0.333,0.738
+
+    """
+  stderr = "laser-sizer: there's more data after the last record, at byte 52\n"
+  expect_summary(sound_file() + [0, 0], rows, 2, stderr + anywhere)
+}
