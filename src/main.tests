@@ -690,3 +690,34 @@ test "a file that's too long keeps its rows, and says that any may be wrong" wit
   stderr = "laser-sizer: there's more data after the last record, at byte 52\n"
   expect_summary(sound_file() + [0, 0], rows, 2, stderr + anywhere)
 }
+
+// Replaces `removed` bytes, anywhere after the magic, with `added`.
+type Splice { at: u8, removed: SpliceSize, added: SpliceBytes }
+type SpliceSize = Int where 0 <= it <= 12
+type SpliceBytes = List<u8> where it.size <= 12
+
+fn Splice.applied_to(self, bytes: [u8]) -> List<u8> {
+  at = 4 + Int(@at) % (bytes.size - 3)
+  concat([bytes[..at], @added, bytes[min(at + @removed, bytes.size)..]])
+}
+
+test "the rows are doubted exactly when a file's length isn't what its header says" (
+  samples: List<(u32, [Fraction; 3])>,
+  splice: Splice,
+) with scenarios {
+  input = splice.applied_to(damaged_file(samples, :intact))
+  is_wrong_length = model.promised_size(input) is some(size) and size != input.size
+  with_tool(() => {
+    write_file("in", input)
+    for arguments in ["in", "-", "--merge 2 in", "--summary in"] {
+      outcome = run_command(arguments, input: input)
+      if outcome.stderr == "laser-sizer: {out_of_range}\n" { continue }
+      if is_wrong_length {
+        expect outcome.exit_code == 2 and outcome.stderr.ends_with(anywhere)
+        expect outcome.stderr.count("laser-sizer: ") == 2
+      } else {
+        expect not outcome.stderr.contains(anywhere)
+      }
+    }
+  })
+}

@@ -55,6 +55,13 @@ pub fn suspect_total(patterns: [u16]) -> Text? {
   "{thousandths / 1000}.{(thousandths % 1000).zero_pad(3)}"
 }
 
+// The length that a file's header gives it, or none if the header isn't valid.
+pub fn promised_size(file: [u8]) -> Int? {
+  (count, width, bins) = (try file.le32(4), try file.le16(12), try file.le16(14))
+  if not file.starts_with("LSZ1") or width == 0 or bins == 0 { return none }
+  16 + Int(count) * (4 + 2 * Int(bins))
+}
+
 // Cuts each bin into slices that are one ten-thousandth of a phi wide, so none straddles a class.
 pub fn classes(first_edge: Int, bin_width: Int, weights: [Int]) -> List<Int> {
   var amounts = [0; 4]

@@ -99,4 +99,6 @@ for _ in $(seq 17); do cat records records > twice && mv twice records; done
 }
 [ "$(cat code)" = 2 ]
 [ "$(wc -l < out)" -eq 100000 ]
-grep -q 'cut short' err
+head -n 1 err | grep -q 'cut short'
+tail -n +2 err > rest
+echo 'laser-sizer: the damage could be anywhere in the file, so any row may be wrong' | diff - rest
