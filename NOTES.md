@@ -16,6 +16,7 @@ None.
 10. `--merge 1` gives exactly the table that I get without it.
 11. Merging never changes which samples are in the table, their order, the refusals or the warnings.
 12. A sample whose total is outside 0.95 to 1.05 never gets a row without my being warned, or the run failing. I'm warned of no other sample.
+13. When I'm told that a file is shorter or longer than its header says, I'm also told that any row may be wrong.
 
 ## Other rules
 - -0 is zero, and isn't negative. A record that has only 0 and -0 is refused as all zero.
@@ -30,7 +31,8 @@ None.
 - The classes are rounded by largest remainder, and a tie goes to the coarser class.
 - A percentile that holds all across a run of empty bins is the middle of the run.
 - A record with several bad fractions is refused once, for the first of them. -infinity is reported as infinite, and a NaN as NaN whatever its sign.
-- If a file is cut short or has extra data, the whole records before that point are still printed, and the exit code is 2 even if some were refused.
+- If a file is cut short or has extra data, the whole records that its header counts are still printed, and the exit code is 2 even if some were refused.
+- A file that's cut short during the run, after its header was read, gets the line about damage anywhere too. So does a read that fails as busy, which looks the same. A run that stops because `--summary` can't take the bins has no rows, and doesn't check the length.
 - If the table, a refusal or a warning can't be written in full, the exit code is 3, even if the file is also cut short or has extra data, and that damage isn't reported. If the table's reader goes away, it's 141, with no message.
 - If a refusal or a warning can't be written, the table is still finished.
 - Sample numbers needn't be unique or in order.

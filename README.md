@@ -39,6 +39,13 @@ These messages go to standard error, and are the same with `--merge` or `--summa
 
 The sample's fractions add up to less than 0.95 or more than 1.05, so its record is probably damaged. It keeps its row, which is scaled to 10,000 like any other, and the exit code doesn't change, so read the warnings even after a 0. They come with the refusals, in the file's order. The exact total decides, but it's written as in the summary, so one that's just outside can show as 0.950 or 1.050.
 
+### A file of the wrong length
+
+    laser-sizer: the file is cut short: record 5 of 5, at byte 64, has 10 of its 12 bytes
+    laser-sizer: the damage could be anywhere in the file, so any row may be wrong
+
+The second line follows whenever a file is shorter or longer than its header says. The first only shows where that came to light. Records have no markers, so if bytes were lost or added in the middle, every row from there on can be wrong, or be a sample that never existed. The rows are still printed, and the exit code is 2.
+
 ### What isn't noticed
 
 The format has no checksum, so a run with no message doesn't show that a file is sound.
@@ -155,6 +162,7 @@ The proofs rely on each 16-bit float being read correctly. The build checks that
 - Opening the file and fetching its header, and that a sound file is decoded to its end and exits with 0 or 1.
 - That the file and the options are taken from the command line as given, and that a bad N is refused, as is `--merge` with `--summary`.
 - That a bad command line or a damaged file exits with 2, as does a file that's cut short while it's being read.
+- That the line about damage anywhere follows just when a file's length is wrong.
 - The summary's sizes, which use floats. That includes their accuracy, and that D10 is never above D50, nor D50 above D90.
 - The four statistics' formulas, which use exact fractions, and writing a summary's row, with its total and its rounding to three decimals.
 - That `--summary` accepts any bins within phi -12 to 20, and otherwise prints no heading and exits with 2.

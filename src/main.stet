@@ -29,7 +29,10 @@ Options is cli.Cli { file as "FILE", merge as "--merge N" }
 type Columns = bins(GroupSize) | summary
 
 // Why a run couldn't finish. Each case holds the message for the user.
-type Failure = bad_input(Text) | lost_output(Text)
+type Failure =
+  | bad_input(Text)
+  | wrong_length(Text)  // The header is valid, but the input is shorter or longer than it says.
+  | lost_output(Text)
 
 // Buffers at least `size` bytes unless the input ends first, and returns how many it has.
 fn fill(edit input: io.Reader, size: Size) -> Int fails Failure {
@@ -38,7 +41,7 @@ fn fill(edit input: io.Reader, size: Size) -> Int fails Failure {
   input.fill(size) catch e {
     // A Reader reports a file that has become shorter as busy, just as it does one that's in use.
     if e.reason is :busy {
-      fail :bad_input("the file was cut short while it was being read, or is busy")
+      fail :wrong_length("the file was cut short while it was being read, or is busy")
     }
 
     fail :bad_input("{e}")
@@ -46,7 +49,8 @@ fn fill(edit input: io.Reader, size: Size) -> Int fails Failure {
 }
 
 fn read_header(edit input: io.Reader) -> Header fails Failure {
-  _ = fill(edit input, header.size)
+  // There's no length to be wrong until there's a header.
+  _ = fill(edit input, header.size) catch :wrong_length(message) { fail :bad_input(message) }
   file = header.parse(input.buffered()) catch problem { fail :bad_input(problem.message) }
   input.skip(header.size)
   file
@@ -198,7 +202,7 @@ fn print_records(
     offset = input.position()
     available = fill(edit input, size)
     if available < size {
-      fail Failure.bad_input(
+      fail Failure.wrong_length(
         "the file is cut short: record {index + 1} of {file.record_count}, at byte {offset}, "
           + "has {available} of its {size} bytes"
       )
@@ -290,7 +294,7 @@ fn run(options: Options) -> Bool fails Failure {
   }
 
   if fill(edit input, 1) > 0 {
-    fail :bad_input("there's more data after the last record, at byte {input.position()}")
+    fail :wrong_length("there's more data after the last record, at byte {input.position()}")
   }
 
   all_accepted
@@ -321,6 +325,10 @@ fn main() -> u8 {
   all_accepted = run(options) catch failure {
     return match failure {
       :bad_input(message) => report_error(2, message)
+      :wrong_length(message) => {
+        _ = report_error(2, message)
+        report_error(2, "the damage could be anywhere in the file, so any row may be wrong")
+      }
       :lost_output(message) => report_error(3, message)
     }
   }

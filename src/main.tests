@@ -19,8 +19,14 @@ fn good_file() -> List<u8> {
   ])
 }
 
-fn bad_input(message: Str, stdout: Str = "") -> CommandResult {
-  CommandResult { exit_code: 2, stdout, stderr: "laser-sizer: {message}\n" }
+fn bad_input(message: Str) -> CommandResult {
+  CommandResult { exit_code: 2, stderr: "laser-sizer: {message}\n" }
+}
+
+const anywhere = "laser-sizer: the damage could be anywhere in the file, so any row may be wrong\n"
+
+fn wrong_length(message: Str, stdout: Str) -> CommandResult {
+  CommandResult { exit_code: 2, stdout, stderr: "laser-sizer: {message}\n{anywhere}" }
 }
 
 test "a file or standard input becomes a table" with scenarios {
@@ -64,7 +70,7 @@ test "a file that's cut short keeps its whole records, and is reported" with sce
   message = "the file is cut short: record 2 of 2, at byte 26, has {kept} of its 10 bytes"
   with_tool(() => {
     expect run_command("-", input: good_file()[..26 + kept])
-      == bad_input(message, heading + first_row)
+      == wrong_length(message, heading + first_row)
   })
 }
 
@@ -87,7 +93,7 @@ test "a cut at any byte is reported, even after the file is opened" (cut_at: Lon
     :bins(1),
     edit is_report_lost,
     row => table.extend(row),
-  ) catch Failure.bad_input(reason) {
+  ) catch Failure.wrong_length(reason) {
     message = reason
   }
 
@@ -101,7 +107,7 @@ test "data after the last record is reported" with scenarios {
   message = "there's more data after the last record, at byte 36"
   with_tool(() => {
     expect run_command("-", input: good_file() + [0])
-      == bad_input(message, heading + first_row + second_row)
+      == wrong_length(message, heading + first_row + second_row)
   })
 }
 
@@ -115,7 +121,7 @@ fn file_with_refusal() -> List<u8> {
 }
 
 fn expect_refusal_then_error(input: [u8], rows: Str, message: Str) {
-  stderr = "{refusal}laser-sizer: {message}\n"
+  stderr = "{refusal}laser-sizer: {message}\n{anywhere}"
   expected = CommandResult { exit_code: 2, stdout: heading + rows, stderr }
   with_tool(() => {
     write_file("in", input)
@@ -147,7 +153,7 @@ test "a header may promise far more records than the file holds" with scenarios 
 test "a header that promises no records doesn't hide them" with scenarios {
   with_tool(() => {
     expect run_command("-", input: instrument.promising(0, good_file()))
-      == bad_input("there's more data after the last record, at byte 16", heading)
+      == wrong_length("there's more data after the last record, at byte 16", heading)
   })
 }
 
@@ -356,7 +362,8 @@ test "a summary of a file that's cut short keeps its whole records" with scenari
     input[..45],
     "1,1.000,0,0,0,10000,0.001,0.003,0.006,18.500,0.919,0.000,0.738\n",
     2,
-    "laser-sizer: the file is cut short: record 2 of 2, at byte 32, has 13 of its 16 bytes\n",
+    "laser-sizer: the file is cut short: record 2 of 2, at byte 32, has 13 of its 16 bytes\n"
+      + anywhere,
   )
 }
 
@@ -515,7 +522,8 @@ test "a merged table of a file that's cut short keeps its whole records" with sc
     3,
     "sample,phi 3 to 6,phi 6 to 8\n1,6250,3750\n",
     2,
-    "laser-sizer: the file is cut short: record 2 of 2, at byte 30, has 11 of its 14 bytes\n",
+    "laser-sizer: the file is cut short: record 2 of 2, at byte 30, has 11 of its 14 bytes\n"
+      + anywhere,
   )
 }
 
@@ -660,8 +668,6 @@ test "a total of 1.051 is suspect, and 1.047 isn't" with scenarios {
   refused = "refused sample 2 at byte 26: the fraction for phi 1 to 2 is NaN\n"
   expect_summary(input, rows, 1, refused + warning(3, 36, "1.051"))
 }
-
-const anywhere = "laser-sizer: the damage could be anywhere in the file, so any row may be wrong\n"
 
 test "bytes lost from the middle of the beach sample aren't blamed on its end" with scenarios {
   with_tool(() => {

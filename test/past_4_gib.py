@@ -9,6 +9,7 @@ BINS = 65_535
 RECORD_SIZE = 4 + 2 * BINS
 COUNT = 2**32 // RECORD_SIZE + 4  # The last three records begin past 4 GiB.
 NAN, HALF = 0x7E00, 0x3800
+ANYWHERE = "laser-sizer: the damage could be anywhere in the file, so any row may be wrong"
 
 
 def offset(index):
@@ -51,7 +52,7 @@ cut_short = (
     f"laser-sizer: the file is cut short: record {COUNT + 1} of 4294967295, "
     f"at byte {offset(COUNT)}, has 0 of its {RECORD_SIZE} bytes"
 )
-assert decode("-", pieces) == (2, rows, reports + [cut_short]), "wrong output from a pipe"
+assert decode("-", pieces) == (2, rows, reports + [cut_short, ANYWHERE]), "wrong output from a pipe"
 
 # From a file with a byte too many. The blank records are a hole, which takes no room on the disk.
 try:
@@ -60,6 +61,6 @@ try:
         file.seek(offset(BLANKS))
         file.write(ending + b"\0")
     extra = f"laser-sizer: there's more data after the last record, at byte {offset(COUNT)}"
-    assert decode("in") == (2, rows, reports + [extra]), "wrong output from a file"
+    assert decode("in") == (2, rows, reports + [extra, ANYWHERE]), "wrong output from a file"
 finally:
     os.remove("in")
