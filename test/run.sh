@@ -102,3 +102,27 @@ for _ in $(seq 17); do cat records records > twice && mv twice records; done
 head -n 1 err | grep -q 'cut short'
 tail -n +2 err > rest
 echo 'laser-sizer: the damage could be anywhere in the file, so any row may be wrong' | diff - rest
+
+# Decodes a long file, and runs the given command when the first line arrives. The file's time is
+# set back first, so that a change is seen however coarse the disk's clock is.
+{ printf 'LSZ1\000\000\002\000'; head -c 16 in | tail -c 8; cat records; } > original
+decode_during() {
+  cp original changing
+  touch -t 202001010000 changing
+  echo 0 > code
+  { "$PROGRAM" changing 2> err || echo $? > code; } | {
+    read -r _
+    sh -c "$1"
+    cat > out
+  }
+  [ "$(wc -l < out)" -eq 131072 ]
+}
+
+# A file that's overwritten or added to during the run gets its whole table, and is reported.
+changed='laser-sizer: the file changed while it was being read, so any row may be wrong'
+overwrite='printf 8 | dd of=changing bs=1 seek=1000016 conv=notrunc 2> dd.log'
+for change in "$overwrite" 'tail -c 10 original >> changing'; do
+  decode_during "$change"
+  [ "$(cat code)" = 2 ]
+  echo "$changed" | diff - err
+done
