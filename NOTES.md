@@ -17,13 +17,17 @@ None.
 11. Merging never changes which samples are in the table, their order, the refusals or the warnings.
 12. A sample whose total is outside 0.95 to 1.05 never gets a row without my being warned, or the run failing. I'm warned of no other sample.
 13. When I'm told that a file is shorter or longer than its header says, I'm also told that any row may be wrong.
+14. If an ordinary file that I gave by name has another size or modification time when the run ends, the run fails.
+15. I'm never told that an unchanged file has changed.
 
 ## Other rules
 - -0 is zero, and isn't negative. A record that has only 0 and -0 is refused as all zero.
 - Shares are scaled by the record's own total, whatever it is, so a fraction above 1 is accepted.
 - The file's layout is the one in README.md.
 - A warning is written just before its sample's row.
-- A file that's overwritten during a run needn't be noticed.
+- A changed file is only reported as changed if the run would otherwise exit with 0 or 1.
+- A name such as `/dev/stdin` that leads to an ordinary file is checked for changes like any other name.
+- If the file's size and time can't be looked up, the system's error is reported, and the exit code is 2.
 - `--summary` needs every bin's edges within phi -12 to 20, or it prints no table and exits with 2. That goes by the header alone, so it applies to empty bins too, and to a file with no records.
 - Rules 1 to 4 hold for merged bins too. A merged bin's exact share is the sum of its bins' exact shares, and it's rounded once. A row is the sums of the unmerged cells whenever those sums keep the rules.
 - `--merge N` takes N from 1 to 65535, and can't go with `--summary`, even if N is 1. If it's given more than once, each N has to be valid, and the last is used.

@@ -25,7 +25,7 @@ Give `-` as the file to read standard input. It holds one record at a time, and 
 |-|-|
 | 0 | Every sample is in the table, though some may be suspect. |
 | 1 | Some samples were refused, and all the others are in the table. |
-| 2 | The command line is wrong, or the file can't be read, has a bad header, is cut short or goes on after its last record. Or `--summary` was given, and a bin lies outside phi -12 to 20. |
+| 2 | The command line is wrong, or the file can't be read, has a bad header, is cut short, goes on after its last record or changed during the run. Or `--summary` was given, and a bin lies outside phi -12 to 20. |
 | 3 | The table, a refusal or a warning couldn't be written in full. |
 | 141 | The program that was reading the table stopped early, as `head` does. |
 
@@ -46,14 +46,21 @@ The sample's fractions add up to less than 0.95 or more than 1.05, so its record
 
 The second line follows whenever a file is shorter or longer than its header says. The first only shows where that came to light. Records have no markers, so if bytes were lost or added in the middle, every row from there on can be wrong, or be a sample that never existed. The rows are still printed, and the exit code is 2.
 
+### A file that changed
+
+    laser-sizer: the file changed while it was being read, so any row may be wrong
+
+The file's size or modification time wasn't the same when the run ended as when it began, so the table may mix two versions, or lack records that were added. The table is still finished, and the exit code is 2. Run it again once nothing is writing to the file. A run that already exits with 2 or 3 doesn't say this too.
+
+A file that's only renamed, removed or replaced by another under its name is read whole, with no message.
+
 ### What isn't noticed
 
 The format has no checksum, so a run with no message doesn't show that a file is sound.
 
 - Damage that leaves a sample's total near 1 isn't noticed, and nor is a damaged sample number.
 - A damaged first edge or bin width in the header isn't noticed, and it shifts every summary. The summary doesn't name the bins, so **check the bin table's heading** against the instrument's bins.
-
-Don't change a file while it's being read. One that becomes too short is reported, but one that's overwritten in place isn't noticed: the table can mix both versions, even within a row, and the exit code can still be 0. Data that's added to its end isn't noticed either.
+- A change during a run isn't noticed on standard input or in a pipe. Nor is one that keeps both the file's size and its modification time, because the time was put back, or because the disk's clock hadn't ticked since the write before.
 
 ## Merging bins
 
@@ -153,6 +160,10 @@ For every input, as long as it doesn't change while it's read:
 - No sample is summarized if a bin lies outside phi -12 to 20.
 - No input crashes the program, unless memory runs out.
 
+For an ordinary file that's given by name, even one that changes:
+
+- A run only exits with 0 or 1 if a size and a modification time were looked up before the file was read and again after the table was written, and were the same. It only fails as changed if they weren't. That they're the open file's is only tested.
+
 The proofs rely on each 16-bit float being read correctly. The build checks that by trying all 65,536 of them against IEEE 754's definition. The proofs also trust the compiler, Stet's standard library and the operating system.
 
 ## What's only tested
@@ -163,6 +174,7 @@ The proofs rely on each 16-bit float being read correctly. The build checks that
 - That the file and the options are taken from the command line as given, and that a bad N is refused, as is `--merge` with `--summary`.
 - That a bad command line or a damaged file exits with 2, as does a file that's cut short while it's being read.
 - That the line about damage anywhere follows just when a file's length is wrong.
+- That a file which is overwritten, added to or given another time during a run is reported, with exit code 2, and that one which is renamed, removed or replaced isn't. Each is tried before every file operation of a simulated run, and all but the time on a real disk too.
 - The summary's sizes, which use floats. That includes their accuracy, and that D10 is never above D50, nor D50 above D90.
 - The four statistics' formulas, which use exact fractions, and writing a summary's row, with its total and its rounding to three decimals.
 - That `--summary` accepts any bins within phi -12 to 20, and otherwise prints no heading and exits with 2.

@@ -28,10 +28,11 @@ Options is cli.Cli { file as "FILE", merge as "--merge N" }
 // What the table shows of each sample.
 type Columns = bins(GroupSize) | summary
 
-// Why a run couldn't finish. Each case holds the message for the user.
+// Why a run failed. A Text is the message for the user.
 type Failure =
   | bad_input(Text)
   | wrong_length(Text)  // The header is valid, but the input is shorter or longer than it says.
+  | changed
   | lost_output(Text)
 
 // Buffers at least `size` bytes unless the input ends first, and returns how many it has.
@@ -219,14 +220,15 @@ fn print_records(
   all_accepted
 }
 
-// Returns whether every sample was accepted.
-fn run(options: Options) -> Bool fails Failure {
+// Prints the whole table, and returns whether every sample was accepted.
+fn print_table(edit input: io.Reader, options: Options) -> Bool fails Failure {
+  proved require input.position() == 0 and input.end == system.no_limit
   claim never uses files except [files.read]
 
   // The records are read by the input's own header.
-  claim before print_records(input, file, _, _, _) {
+  claim before print_records(given, file, _, _, _) {
     every contents: List<u8> {
-      if io.holds(input.name, contents) { file.is_read_from(contents) }
+      if io.holds(given.name, contents) { file.is_read_from(contents) }
     }
   }
 
@@ -242,17 +244,17 @@ fn run(options: Options) -> Bool fails Failure {
   }
 
   claim if succeeds {
-    every print_records(input, file, _, _, _) returned _ {
+    every print_records(given, file, _, _, _) returned _ {
       every contents: List<u8> {
-        if io.holds(input.name, contents) { contents.size <= offset_of(file, file.record_count) }
+        if io.holds(given.name, contents) { contents.size <= offset_of(file, file.record_count) }
       }
     }
   }
 
   // A run whose report on standard error is incomplete always says that it lost output.
   claim Stderr.write never returned :failed(_) or fails :lost_output(_)
+  claim never fails :changed
 
-  var input = io.reader_or_stdin(options.file.path()) catch e { fail :bad_input("{e}") }
   file = read_header(edit input)
   if options.summary and not file.can_be_summarized() {
     fail :bad_input("--summary needs bins within phi {coarsest_phi} to {finest_phi}")
@@ -300,6 +302,64 @@ fn run(options: Options) -> Bool fails Failure {
   all_accepted
 }
 
+// Looks at the file that's open, whatever has become of its name.
+fn stat(file: io.File) -> io.Stat fails Failure {
+  file.stat() catch e { fail :bad_input("{e}") }
+}
+
+// An ordinary file's size or modification time differs between two looks at it.
+spec fn was_seen_to_change() -> Bool {
+  any io.File.stat(_) returned first {
+    any io.File.stat(_) returned second {
+      first.kind is :file and (first.size != second.size or first.modified != second.modified)
+    }
+  }
+}
+
+// Returns whether every sample was accepted.
+fn run(options: Options) -> Bool fails Failure {
+  claim never uses files except [files.read]
+  claim before print_table(_, given) {
+    given.summary == options.summary and given.merge == options.merge
+  }
+
+  claim print_table.calls.size <= 1
+  claim if succeeds {
+    any print_table(_, _) returned all_accepted { result == all_accepted }
+  }
+
+  claim Stderr.write never returned :failed(_) or fails :lost_output(_)
+
+  // A named file is looked at before it's read, and an ordinary one again once its table is out.
+  spec is_named = options.file.path() is not none
+  claim before print_table(_, _) { not is_named or io.File.stat returned _ }
+  claim if succeeds and (any io.File.stat(_) returned seen { seen.kind is :file }) {
+    after print_table(_, _) returned _ { io.File.stat returned _ }
+  }
+
+  // It's reported as changed if those looks differ, and never otherwise.
+  claim if succeeds { not was_seen_to_change() }
+  claim if fails :changed { is_named and was_seen_to_change() }
+
+  path = options.file.path() else {
+    var input = io.stdin()
+    return print_table(edit input, options)
+  }
+
+  file = io.open(path) catch e { fail :bad_input("{e}") }
+
+  // This comes first because a Reader stops at the size that the file has when it's made.
+  at_start = stat(file)
+  var input = file.reader()
+  all_accepted = print_table(edit input, options)
+  if at_start.kind is :file {
+    at_end = stat(file)
+    if at_end.size != at_start.size or at_end.modified != at_start.modified { fail :changed }
+  }
+
+  all_accepted
+}
+
 fn report_error(exit_code: u8, message: Str) -> u8 {
   io.report(exit_code, "laser-sizer: {system.unquoted_line(message)}")
 }
@@ -329,6 +389,8 @@ fn main() -> u8 {
         _ = report_error(2, message)
         report_error(2, "the damage could be anywhere in the file, so any row may be wrong")
       }
+      :changed =>
+        report_error(2, "the file changed while it was being read, so any row may be wrong")
       :lost_output(message) => report_error(3, message)
     }
   }

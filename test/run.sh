@@ -126,3 +126,28 @@ for change in "$overwrite" 'tail -c 10 original >> changing'; do
   [ "$(cat code)" = 2 ]
   echo "$changed" | diff - err
 done
+
+# One that's only renamed, removed or replaced is read whole, with no message.
+"$PROGRAM" original | tail -n +2 > whole
+for change in 'mv changing elsewhere' 'rm changing' 'cp in new && mv new changing'; do
+  decode_during "$change"
+  [ "$(cat code)" = 0 ]
+  [ ! -s err ]
+  cmp whole out
+done
+
+# Standard input isn't checked, and nor is a named pipe, whose time changes as it's written to.
+cp original changing
+touch -t 202001010000 changing
+{ "$PROGRAM" - < changing 2> err || echo $? > code; } | { read -r _; touch changing; cat > out; }
+[ "$(cat code)" = 0 ]
+[ ! -s err ]
+cmp whole out
+
+mkfifo pipe
+touch -t 202001010000 pipe
+cat original > pipe &
+"$PROGRAM" pipe > out 2> err
+wait
+[ ! -s err ]
+tail -n +2 out | cmp whole -
