@@ -817,3 +817,18 @@ test "a file whose bytes are left alone is read whole, with no message" with sce
       or not was_under_way and outcome == run_command("in")
   })
 }
+
+test "a failing disk is reported, and never as a change to the file" with scenarios {
+  failing_call = each(0..12)
+  with_tool(() => {
+    write_file("in", long_file([third, third, third]))
+    scenarios.main_host().edit_disk(disk => { disk.failing_calls = [failing_call] })
+    outcome = run_command("in")
+    if outcome.exit_code == 0 {
+      expect outcome == CommandResult { stdout: heading + first_row.repeat(long_count) }
+    } else {
+      expect outcome.exit_code == 2 and outcome.stderr.starts_with("laser-sizer: \"in\": ")
+      expect failing_call < 11  // So no call was left out.
+    }
+  })
+}
