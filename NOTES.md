@@ -25,7 +25,6 @@ None.
 - Shares are scaled by the record's own total, whatever it is, so a fraction above 1 is accepted.
 - The file's layout is the one in README.md.
 - A warning is written just before its sample's row.
-- A changed file is only reported as changed if the run would otherwise exit with 0 or 1.
 - A name such as `/dev/stdin` that leads to an ordinary file is checked for changes like any other name.
 - If the file's size and time can't be looked up, the system's error is reported, and the exit code is 2.
 - `--summary` needs every bin's edges within phi -12 to 20, or it prints no table and exits with 2. That goes by the header alone, so it applies to empty bins too, and to a file with no records.

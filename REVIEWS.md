@@ -1,5 +1,7 @@
 # Reviews
 
+The owner has since decided all seven gaps below. For gap 1, the rounding rules win. Gaps 2 to 5 and 7 now get a message, and README.md gives gap 6 as a limit.
+
 ## 2027-01-07, at a106d86
 
 **No bug found.** All of this was tried on the built program.
