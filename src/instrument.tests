@@ -1,25 +1,38 @@
 // Writes bytes as the instrument does, for other tests to decode.
+import half { F16 }
 import ./header { Header }
 
-// Bit patterns of 16-bit floats.
-pub const zero: u16 = 0x0000
-pub const minus_zero: u16 = 0x8000
-pub const smallest: u16 = 0x0001
-pub const sixth: u16 = 0x3155
-pub const quarter: u16 = 0x3400
-pub const third: u16 = 0x3555
-pub const one_half: u16 = 0x3800
-pub const two_thirds: u16 = 0x3955
-pub const one: u16 = 0x3c00
-pub const minus_half: u16 = 0xb800
-pub const largest: u16 = 0x7bff
-pub const infinity: u16 = 0x7c00
-pub const nan: u16 = 0x7e00
+// The fractions that are awkward to write as decimals.
+pub const sixth = 1.0 / 6.0
+pub const third = 1.0 / 3.0
+pub const two_thirds = 2.0 / 3.0
+pub const smallest = 1.0 / 16_777_216.0
+pub const largest = 65_504.0
+pub const infinity = F64.infinity()
+pub const nan = F64.nan()
 
-pub fn record(number: u32, fractions: [u16]) -> List<u8> {
+// The bit pattern of the nearest 16-bit float.
+pub fn pattern_of(fraction: F64) -> u16 { F16.from_f64(fraction).bits() }
+
+test pattern_of {
+  -0.0     => 0x8000
+  smallest => 0x0001
+  0.1      => 0x2e66
+  third    => 0x3555
+  -0.5     => 0xb800
+  largest  => 0x7bff
+  infinity => 0x7c00
+  nan      => 0x7e00
+}
+
+pub fn record(number: u32, fractions: [F64]) -> List<u8> {
+  record_of_patterns(number, fractions.map(pattern_of))
+}
+
+pub fn record_of_patterns(number: u32, patterns: [u16]) -> List<u8> {
   var bytes = List<u8>()
   bytes.put_le32(number)
-  for bits in fractions { bytes.put_le16(bits) }
+  for bits in patterns { bytes.put_le16(bits) }
   bytes
 }
 

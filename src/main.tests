@@ -3,9 +3,7 @@ import file_details
 import sim
 import system { FakeDisk }
 import server/scenarios { CommandResult, run_command, start_command, write_file }
-import ./instrument {
-  infinity, minus_half, minus_zero, nan, one_half, quarter, smallest, third, two_thirds, zero,
-}
+import ./instrument { infinity, nan, sixth, smallest, third, two_thirds }
 import ./model
 
 fn with_tool(scene: fn()) { scenarios.run(main, autostart: false, scene) }
@@ -17,7 +15,7 @@ const second_row = "4294967295,0,3333,6667\n"
 fn good_file() -> List<u8> {
   instrument.file(3, [
     instrument.record(7, [third, third, third]),
-    instrument.record(0xffff_ffff, [zero, third, two_thirds]),
+    instrument.record(0xffff_ffff, [0.0, third, two_thirds]),
   ])
 }
 
@@ -48,11 +46,11 @@ test "a file with no records has only a heading" with scenarios {
 
 test "refused samples are reported by offset, and left out of the table" with scenarios {
   input = instrument.file(3, [
-    instrument.record(1, [nan, quarter, quarter]),
-    instrument.record(2, [quarter, infinity, quarter]),
+    instrument.record(1, [nan, 0.25, 0.25]),
+    instrument.record(2, [0.25, infinity, 0.25]),
     instrument.record(7, [third, third, third]),
-    instrument.record(4, [quarter, quarter, minus_half]),
-    instrument.record(5, [zero, minus_zero, zero]),
+    instrument.record(4, [0.25, 0.25, -0.5]),
+    instrument.record(5, [0.0, -0.0, 0.0]),
   ])
   stderr = """
     refused sample 1 at byte 16: the fraction for phi -1 to 0 is NaN
@@ -117,7 +115,7 @@ const refusal = "refused sample 8 at byte 16: the fraction for phi 0 to 1 is NaN
 
 fn file_with_refusal() -> List<u8> {
   instrument.file(3, [
-    instrument.record(8, [quarter, nan, quarter]),
+    instrument.record(8, [0.25, nan, 0.25]),
     instrument.record(7, [third, third, third]),
   ])
 }
@@ -140,7 +138,7 @@ test "a file with a refused sample that's also cut short exits with 2" with scen
 
 test "a file with a refused sample and extra data exits with 2" with scenarios {
   // Even a whole, valid record gets no row if the header doesn't count it.
-  extra = instrument.record(9, [quarter, quarter, quarter])[..each(1, 10)]
+  extra = instrument.record(9, [0.25, 0.25, 0.25])[..each(1, 10)]
   message = "there's more data after the last record, at byte 36"
   expect_refusal_then_error(concat([file_with_refusal(), extra]), first_row, message)
 }
@@ -204,8 +202,8 @@ fn Fraction.bits(self) -> u16 {
   match self {
     :any_pattern(bits) => bits
     :valid(bits) => bits
-    :empty => zero
-    :tied => quarter
+    :empty => instrument.pattern_of(0.0)
+    :tied => instrument.pattern_of(0.25)
     :near_half(bits) => bits
   }
 }
@@ -214,7 +212,7 @@ test "a whole run matches the model" (samples: List<(u32, [Fraction; 3])>) with 
   var records = List<List<u8>>(), expected = CommandResult { stdout: heading }
   for index, (number, sample) in samples {
     patterns = sample.map(fraction => fraction.bits())
-    records.push(instrument.record(number, patterns))
+    records.push(instrument.record_of_patterns(number, patterns))
     if model.reason_to_refuse(patterns) is some(reason) {
       expected.exit_code = 1
       expected.stderr += "refused sample {number} at byte {16 + 10 * index}: {reason}\n"
@@ -259,7 +257,7 @@ const summary_heading = "sample,total,gravel,sand,silt,clay,D10 um,D50 um,D90 um
   + "sorting phi,skewness,kurtosis\n"
 
 // A file whose samples are numbered from 1. The edge and the width are in whole phi.
-fn samples_from(first_edge: i32, bin_width: u16, samples: [List<u16>]) -> List<u8> {
+fn samples_from(first_edge: i32, bin_width: u16, samples: [List<F64>]) -> List<u8> {
   records = List.filled_by(samples.size, index => instrument.record(u32(index + 1), samples[index]))
   instrument.file_with_bins(first_edge * 10_000, bin_width * 10_000, u16(samples[0].size), records)
 }
@@ -276,9 +274,9 @@ fn expect_summary(input: [u8], rows: Str, exit_code: u8 = 0, stderr: Str = "") {
 
 test "--summary prints classes, sizes and statistics in place of the bins" with scenarios {
   input = samples_from(0, 1, [
-    [0x2e66, 0x3266, 0x3666, 0x3266, 0x2e66, 0, 0, 0, 0, 0],
-    [0, 0x2800, 0x2c00, 0x3400, 0x3400, 0x3000, 0x3000, 0x2c00, 0x2c00, 0x2800],
-    [0, 0, 0, 0, 0, 0, 0, 0, 0x3c00, 0],
+    [0.1, 0.2, 0.4, 0.2, 0.1, 0.0, 0.0, 0.0, 0.0, 0.0],
+    [0.0, 0.03125, 0.0625, 0.25, 0.25, 0.125, 0.125, 0.0625, 0.0625, 0.03125],
+    [0.0, 0.0, 0.0, 0.0, 0.0, 0.0, 0.0, 0.0, 1.0, 0.0],
   ])
   rows = """
     1,1.000,0,9000,1000,0,62.500,176.777,500.000,2.500,1.206,0.000,1.093
@@ -290,12 +288,8 @@ test "--summary prints classes, sizes and statistics in place of the bins" with 
 }
 
 test "a summary splits the bins that straddle classes" with scenarios {
-  input = samples_from(0, 3, [
-    [instrument.one, zero, zero],
-    [zero, instrument.one, zero],
-    [quarter, quarter, quarter],
-    [zero, one_half, one_half],
-  ])
+  input =
+    samples_from(0, 3, [[1.0, 0.0, 0.0], [0.0, 1.0, 0.0], [0.25, 0.25, 0.25], [0.0, 0.5, 0.5]])
   rows = """
     1,1.000,0,10000,0,0,153.893,353.553,812.252,1.500,0.919,0.000,0.738
     2,1.000,0,3333,6667,0,19.237,44.194,101.532,4.500,0.919,0.000,0.738
@@ -308,9 +302,9 @@ test "a summary splits the bins that straddle classes" with scenarios {
 
 test "a summary's percentiles take the middle of a run of empty bins" with scenarios {
   input = samples_from(1, 1, [
-    [one_half, zero, zero, zero, one_half],
-    [quarter, zero, quarter, zero, one_half],
-    [instrument.one, zero, zero, 0x4400, 0x4500],
+    [0.5, 0.0, 0.0, 0.0, 0.5],
+    [0.25, 0.0, 0.25, 0.0, 0.5],
+    [1.0, 0.0, 0.0, 4.0, 5.0],
   ])
   rows = """
     1,1.000,0,5000,5000,0,17.948,88.388,435.275,3.500,1.817,0.000,0.492
@@ -323,10 +317,10 @@ test "a summary's percentiles take the middle of a run of empty bins" with scena
 
 test "a summary's total is the sum of the fractions as stored" with scenarios {
   input = samples_from(2, 3, [
-    [quarter, quarter, quarter],
-    [0x7400, quarter, quarter],
+    [0.25, 0.25, 0.25],
+    [16_384.0, 0.25, 0.25],
     [smallest, smallest, smallest],
-    [0x2800, zero, 0x2800],
+    [0.03125, 0.0, 0.03125],
   ])
   rows = """
     1,0.750,0,2222,4445,3333,0.911,11.049,133.972,6.500,2.757,0.000,0.738
@@ -343,8 +337,7 @@ test "a summary's total is the sum of the fractions as stored" with scenarios {
 }
 
 test "a summary leaves out refused samples, and reports them" with scenarios {
-  input =
-    samples_from(3, 1, [[one_half, one_half], [one_half, nan], [zero, zero], [quarter, 0x3a00]])
+  input = samples_from(3, 1, [[0.5, 0.5], [0.5, nan], [0.0, 0.0], [0.25, 0.75]])
   rows = """
     1,1.000,0,5000,5000,0,35.897,62.500,108.819,4.000,0.613,0.000,0.738
     4,1.000,0,2500,7500,0,34.276,49.606,94.732,4.253,0.549,-0.258,1.066
@@ -359,7 +352,7 @@ test "a summary leaves out refused samples, and reports them" with scenarios {
 }
 
 test "a summary of a file that's cut short keeps its whole records" with scenarios {
-  input = samples_from(2, 3, [[0, 0, 0, 0, 0, instrument.one], List.filled(6, instrument.one)])
+  input = samples_from(2, 3, [[0.0, 0.0, 0.0, 0.0, 0.0, 1.0], List.filled(6, 1.0)])
   expect_summary(
     input[..45],
     "1,1.000,0,0,0,10000,0.001,0.003,0.006,18.500,0.919,0.000,0.738\n",
@@ -382,7 +375,7 @@ test "only a summary needs bins within phi -12 to 20" with scenarios {
 
     """
   with_tool(() => {
-    write_file("in", samples_from(2, 3, [[instrument.one, 0, 0, 0, 0, 0, instrument.one]]))
+    write_file("in", samples_from(2, 3, [[1.0, 0.0, 0.0, 0.0, 0.0, 0.0, 1.0]]))
     expect run_command("--summary in") == bad_input(out_of_range)
     expect run_command("in") == CommandResult { stdout, stderr: warning(1, 16, "2.000") }
   })
@@ -391,7 +384,7 @@ test "only a summary needs bins within phi -12 to 20" with scenarios {
 test "bins out of range stop a summary even if they're empty, or there are no records"
     with scenarios {
   first_edge = i32(each(-120_001, 170_001))
-  records = [instrument.record(1, [zero, quarter, zero])]
+  records = [instrument.record(1, [0.0, 0.25, 0.0])]
   input = instrument.file_with_bins(first_edge, 10_000, 3, records[..each(0, 1)])
   with_tool(() => {
     expect run_command("--summary -", input: input) == bad_input(out_of_range)
@@ -404,7 +397,7 @@ fn first_column(table: Str) -> List<Text> { table.lines().map(line => Text(line.
 
 fn damaged_file(samples: [(u32, [Fraction; 3])], damage: Damage) -> List<u8> {
   records = samples.map(((number, sample)) => {
-    instrument.record(number, sample.map(fraction => fraction.bits()))
+    instrument.record_of_patterns(number, sample.map(fraction => fraction.bits()))
   })
 
   var input = instrument.file(3, records)
@@ -456,10 +449,7 @@ fn expect_merged(input: [u8], group_size: Int, stdout: Str, exit_code: u8 = 0, s
 }
 
 fn five_bins_from(first_edge: i32) -> List<u8> {
-  samples_from(first_edge, 1, [
-    [0x3000, quarter, quarter, 0x3000, quarter],
-    [zero, zero, one_half, one_half, zero],
-  ])
+  samples_from(first_edge, 1, [[0.125, 0.25, 0.25, 0.125, 0.25], [0.0, 0.0, 0.5, 0.5, 0.0]])
 }
 
 test "--merge makes wider bins, and a narrower one of those left over" with scenarios {
@@ -469,14 +459,16 @@ test "--merge makes wider bins, and a narrower one of those left over" with scen
 
 test "sixteenths of a phi merge into halves" with scenarios {
   input = instrument.file_with_bins(10_000, 625, 16, [
-    instrument.record(7, [0x2c00; 16]),
-    instrument.record(3, [0, 0, 0, 0, 0, 0, 0, quarter, one_half, 0, 0, 0, 0, 0, 0, quarter]),
+    instrument.record(7, [0.0625; 16]),
+    instrument.record(3, [
+      0.0, 0.0, 0.0, 0.0, 0.0, 0.0, 0.0, 0.25, 0.5, 0.0, 0.0, 0.0, 0.0, 0.0, 0.0, 0.25,
+    ]),
   ])
   expect_merged(input, 8, "sample,phi 1 to 1.5,phi 1.5 to 2\n7,5000,5000\n3,2500,7500\n")
 }
 
 fn four_bins() -> List<u8> {
-  samples_from(2, 1, [[quarter, quarter, quarter, zero], [0x2e66, 0x3266, 0x3666, quarter]])
+  samples_from(2, 1, [[0.25, 0.25, 0.25, 0.0], [0.1, 0.2, 0.4, 0.25]])
 }
 
 const four_bins_warnings = warning(1, 16, "0.750") + warning(2, 28, "0.950")
@@ -498,16 +490,16 @@ test "merging at least as many bins as there are gives a single bin" with scenar
 
 test "two exact halves are shown as halves, though their cells add up to 5001 and 4999"
     with scenarios {
-  input = samples_from(0, 1, [List.filled(6, instrument.sixth)])
+  input = samples_from(0, 1, [List.filled(6, sixth)])
   expect_merged(input, 3, "sample,phi 0 to 3,phi 3 to 6\n1,5000,5000\n")
 }
 
 test "a refusal in a merged table names the instrument's own bin" with scenarios {
   input = samples_from(0, 1, [
-    [quarter, quarter, quarter, zero],
-    [quarter, quarter, one_half, nan],
-    [zero, zero, zero, zero],
-    [zero, quarter, quarter, one_half],
+    [0.25, 0.25, 0.25, 0.0],
+    [0.25, 0.25, 0.5, nan],
+    [0.0, 0.0, 0.0, 0.0],
+    [0.0, 0.25, 0.25, 0.5],
   ])
   stderr = """
     suspect sample 1 at byte 16: its fractions add up to 0.750, not 1
@@ -630,11 +622,7 @@ test "a record whose end was zeroed is suspect" with scenarios {
 const four_bin_heading = "sample,phi 0 to 1,phi 1 to 2,phi 2 to 3,phi 3 to 4\n"
 
 fn sound_file() -> List<u8> {
-  samples_from(0, 1, [
-    [0x3000, quarter, one_half, 0x3000],
-    [quarter, quarter, quarter, quarter],
-    [zero, quarter, quarter, one_half],
-  ])
+  samples_from(0, 1, [[0.125, 0.25, 0.5, 0.125], [0.25, 0.25, 0.25, 0.25], [0.0, 0.25, 0.25, 0.5]])
 }
 
 test "a suspect sample keeps its row, and doesn't change the exit code" with scenarios {
@@ -651,17 +639,13 @@ test "a merged table warns of a suspect sample" with scenarios {
 }
 
 test "a total of 0.949 is suspect, and 0.953 isn't" with scenarios {
-  input = samples_from(0, 1, [[0x3b00, 0x2c00, 0x2400], [0x3b00, 0x2c00, 0x2200]])
+  input = samples_from(0, 1, [[0.875, 0.0625, 0.015625], [0.875, 0.0625, 0.01171875]])
   stdout = "sample,phi 0 to 1,phi 1 to 2,phi 2 to 3\n1,9180,656,164\n2,9218,658,124\n"
   expect_table(input, stdout, 0, warning(2, 26, "0.949"))
 }
 
 test "a total of 1.051 is suspect, and 1.047 isn't" with scenarios {
-  input = samples_from(0, 1, [
-    [instrument.one, 0x2a00, zero],
-    [one_half, nan, one_half],
-    [instrument.one, 0x2a00, 0x1c00],
-  ])
+  input = samples_from(0, 1, [[1.0, 0.046875, 0.0], [0.5, nan, 0.5], [1.0, 0.046875, 0.00390625]])
   rows = """
     1,1.047,0,10000,0,0,520.443,695.712,930.006,0.523,0.321,0.000,0.738
     3,1.051,0,10000,0,0,519.176,694.771,929.755,0.525,0.322,0.000,0.738
@@ -732,7 +716,7 @@ test "the rows are doubted exactly when a file's length isn't what its header sa
 
 const changed = "laser-sizer: the file changed while it was being read, so any row may be wrong\n"
 
-fn long_file(fractions: [u16]) -> List<u8> {
+fn long_file(fractions: [F64]) -> List<u8> {
   instrument.file(3, List.filled(long_count, instrument.record(7, fractions)))
 }
 
@@ -770,7 +754,7 @@ type Edit = overwrite | append | append_keeping_time | backdate | shorten
 fn Edit.apply(self) fails io.Error {
   file = io.open_to_write("in")
   match self {
-    :overwrite => file.write_at(0, long_file([zero, third, two_thirds]))
+    :overwrite => file.write_at(0, long_file([0.0, third, two_thirds]))
     :append => file.add(instrument.record(8, [third, third, third]))
     :append_keeping_time => {
       modified = file.stat().modified

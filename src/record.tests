@@ -1,9 +1,7 @@
-import ./instrument {
-  infinity, largest, minus_half, minus_zero, nan, one_half, quarter, smallest, zero,
-}
+import ./instrument { infinity, largest, nan, smallest }
 
-fn decode_fractions(patterns: [u16]) -> List<Int> fails Refusal {
-  rounding.to_hundredths(decode(instrument.record(1, patterns), u16(patterns.size)))
+fn decode_fractions(fractions: [F64]) -> List<Int> fails Refusal {
+  rounding.to_hundredths(decode(instrument.record(1, fractions), u16(fractions.size)))
 }
 
 test "a record, worked by hand" {
@@ -14,24 +12,24 @@ test "a record, worked by hand" {
 }
 
 test "fractions are scaled by their own total" {
-  expect decode_fractions([quarter, quarter, quarter]) == [3334, 3333, 3333]
+  expect decode_fractions([0.25, 0.25, 0.25]) == [3334, 3333, 3333]
   expect decode_fractions([largest, largest]) == [5000, 5000]
-  expect decode_fractions([zero, smallest, minus_zero]) == [0, 10_000, 0]
+  expect decode_fractions([0.0, smallest, -0.0]) == [0, 10_000, 0]
   expect decode_fractions([smallest, largest]) == [0, 10_000]
 }
 
 test "a bad fraction is refused in any bin" {
   bin = each(0..3)
-  (bits, flaw) = each((nan, Flaw.nan), (infinity, Flaw.infinite), (minus_half, Flaw.negative))
-  var patterns = [one_half; 3]
-  patterns[bin] = bits
-  expect decode_fractions(patterns) fails :bad_fraction(u16(bin), flaw)
+  (bad, flaw) = each((nan, Flaw.nan), (infinity, Flaw.infinite), (-0.5, Flaw.negative))
+  var fractions = [0.5; 3]
+  fractions[bin] = bad
+  expect decode_fractions(fractions) fails :bad_fraction(u16(bin), flaw)
 }
 
 test "a refusal names the first bad fraction" {
-  expect decode_fractions([zero, minus_half, nan]) fails :bad_fraction(1, :negative)
+  expect decode_fractions([0.0, -0.5, nan]) fails :bad_fraction(1, :negative)
 }
 
 test "a record of zeros is refused, whatever their signs" {
-  expect decode_fractions([zero, each(zero, minus_zero)]) fails :all_zero
+  expect decode_fractions([0.0, each(0.0, -0.0)]) fails :all_zero
 }
