@@ -8,6 +8,20 @@ import ./model
 
 fn with_tool(scene: fn()) { scenarios.run(main, autostart: false, scene) }
 
+// Runs the tool on `input` as a named file, with `options` before and after it, and as standard
+// input. It expects all three runs to end alike, and returns how.
+fn run_on(input: [u8], options: Str = "") -> CommandResult {
+  var outcome = CommandResult {}
+  with_tool(() => {
+    write_file("in", input)
+    outcome = run_command("{options} in")
+    expect run_command("in {options}") == outcome
+    expect run_command("{options} -", input: input) == outcome
+  })
+
+  outcome
+}
+
 const heading = "sample,phi -1 to 0,phi 0 to 1,phi 1 to 2\n"
 const first_row = "7,3334,3333,3333\n"
 const second_row = "4294967295,0,3333,6667\n"
@@ -25,23 +39,21 @@ fn bad_input(message: Str) -> CommandResult {
 
 const anywhere = "laser-sizer: the damage could be anywhere in the file, so any row may be wrong\n"
 
-fn wrong_length(message: Str, stdout: Str) -> CommandResult {
-  CommandResult { exit_code: 2, stdout, stderr: "laser-sizer: {message}\n{anywhere}" }
+// `notices` is the refusals and warnings that come before the error.
+fn wrong_length(message: Str, stdout: Str, notices: Str = "") -> CommandResult {
+  CommandResult { exit_code: 2, stdout, stderr: "{notices}laser-sizer: {message}\n{anywhere}" }
+}
+
+fn warning(number: Int, offset: Int, total: Str) -> Text {
+  "suspect sample {number} at byte {offset}: its fractions add up to {total}, not 1\n"
 }
 
 test "a file or standard input becomes a table" with scenarios {
-  with_tool(() => {
-    write_file("in", good_file())
-    expected = CommandResult { stdout: heading + first_row + second_row }
-    expect run_command("in") == expected
-    expect run_command("-", input: good_file()) == expected
-  })
+  expect run_on(good_file()) == CommandResult { stdout: heading + first_row + second_row }
 }
 
 test "a file with no records has only a heading" with scenarios {
-  with_tool(() => {
-    expect run_command("-", input: instrument.file(3, [])) == CommandResult { stdout: heading }
-  })
+  expect run_on(instrument.file(3, [])) == CommandResult { stdout: heading }
 }
 
 test "refused samples are reported by offset, and left out of the table" with scenarios {
@@ -59,19 +71,13 @@ test "refused samples are reported by offset, and left out of the table" with sc
     refused sample 5 at byte 56: all of its fractions are zero
 
     """
-  with_tool(() => {
-    expect run_command("-", input: input)
-      == CommandResult { exit_code: 1, stdout: heading + first_row, stderr }
-  })
+  expect run_on(input) == CommandResult { exit_code: 1, stdout: heading + first_row, stderr }
 }
 
 test "a file that's cut short keeps its whole records, and is reported" with scenarios {
   kept = each(0..10)
   message = "the file is cut short: record 2 of 2, at byte 26, has {kept} of its 10 bytes"
-  with_tool(() => {
-    expect run_command("-", input: good_file()[..26 + kept])
-      == wrong_length(message, heading + first_row)
-  })
+  expect run_on(good_file()[..26 + kept]) == wrong_length(message, heading + first_row)
 }
 
 // The file is several times as long as the first read, which takes 4 KB.
@@ -105,10 +111,7 @@ test "a cut at any byte is reported, even after the file is opened" (cut_at: Lon
 
 test "data after the last record is reported" with scenarios {
   message = "there's more data after the last record, at byte 36"
-  with_tool(() => {
-    expect run_command("-", input: good_file() + [0])
-      == wrong_length(message, heading + first_row + second_row)
-  })
+  expect run_on(good_file() + [0]) == wrong_length(message, heading + first_row + second_row)
 }
 
 const refusal = "refused sample 8 at byte 16: the fraction for phi 0 to 1 is NaN\n"
@@ -120,41 +123,31 @@ fn file_with_refusal() -> List<u8> {
   ])
 }
 
-fn expect_refusal_then_error(input: [u8], rows: Str, message: Str) {
-  stderr = "{refusal}laser-sizer: {message}\n{anywhere}"
-  expected = CommandResult { exit_code: 2, stdout: heading + rows, stderr }
-  with_tool(() => {
-    write_file("in", input)
-    expect run_command("in") == expected
-    expect run_command("-", input: input) == expected
-  })
-}
-
 test "a file with a refused sample that's also cut short exits with 2" with scenarios {
   kept = each(0..10)
   message = "the file is cut short: record 2 of 2, at byte 26, has {kept} of its 10 bytes"
-  expect_refusal_then_error(file_with_refusal()[..26 + kept], "", message)
+  expect run_on(file_with_refusal()[..26 + kept]) == wrong_length(message, heading, refusal)
 }
 
 test "a file with a refused sample and extra data exits with 2" with scenarios {
   // Even a whole, valid record gets no row if the header doesn't count it.
   extra = instrument.record(9, [0.25, 0.25, 0.25])[..each(1, 10)]
   message = "there's more data after the last record, at byte 36"
-  expect_refusal_then_error(concat([file_with_refusal(), extra]), first_row, message)
+  expect run_on(concat([file_with_refusal(), extra]))
+    == wrong_length(message, heading + first_row, refusal)
 }
 
 test "a header may promise far more records than the file holds" with scenarios {
   // If the count were cut to 16 or 31 bits, the first two would match the file.
   promised = u32(each(0x1_0002, 0x8000_0002, 0xffff_ffff))
   message = "the file is cut short: record 3 of {promised}, at byte 36, has 0 of its 10 bytes"
-  expect_refusal_then_error(instrument.promising(promised, file_with_refusal()), first_row, message)
+  expect run_on(instrument.promising(promised, file_with_refusal()))
+    == wrong_length(message, heading + first_row, refusal)
 }
 
 test "a header that promises no records doesn't hide them" with scenarios {
-  with_tool(() => {
-    expect run_command("-", input: instrument.promising(0, good_file()))
-      == wrong_length("there's more data after the last record, at byte 16", heading)
-  })
+  expect run_on(instrument.promising(0, good_file()))
+    == wrong_length("there's more data after the last record, at byte 16", heading)
 }
 
 test "a pause in standard input isn't taken for its end" with scenarios {
@@ -225,12 +218,14 @@ test "a whole run matches the model" (samples: List<(u32, [Fraction; 3])>) with 
     }
   }
 
-  with_tool(() => {
-    expect run_command("-", input: instrument.file(3, records)) == expected
-  })
+  expect run_on(instrument.file(3, records)) == expected
 }
 
 const beach: [u8] = embed "../samples/beach.lsz"
+const beach_heading = "sample,phi 0 to 0.5,phi 0.5 to 1,phi 1 to 1.5,phi 1.5 to 2\n"
+
+const beach_refusals = "refused sample 103 at byte 40: the fraction for phi 1 to 1.5 is NaN\n"
+  + "refused sample 104 at byte 52: all of its fractions are zero\n"
 
 // Sample 101 is 0.1, 0.2, 0.4 and 0.3. As 16-bit floats, their exact shares are 999.9, 1999.8,
 // 3999.5 and 3000.9.
@@ -242,15 +237,7 @@ test "the example in README.md" with scenarios {
     105,0,1429,2857,5714
 
     """
-  stderr = """
-    refused sample 103 at byte 40: the fraction for phi 1 to 1.5 is NaN
-    refused sample 104 at byte 52: all of its fractions are zero
-
-    """
-  with_tool(() => {
-    write_file("beach.lsz", beach)
-    expect run_command("beach.lsz") == CommandResult { exit_code: 1, stdout, stderr }
-  })
+  expect run_on(beach) == CommandResult { exit_code: 1, stdout, stderr: beach_refusals }
 }
 
 const summary_heading = "sample,total,gravel,sand,silt,clay,D10 um,D50 um,D90 um,mean phi,"
@@ -260,16 +247,6 @@ const summary_heading = "sample,total,gravel,sand,silt,clay,D10 um,D50 um,D90 um
 fn samples_from(first_edge: i32, bin_width: u16, samples: [List<F64>]) -> List<u8> {
   records = List.filled_by(samples.size, index => instrument.record(u32(index + 1), samples[index]))
   instrument.file_with_bins(first_edge * 10_000, bin_width * 10_000, u16(samples[0].size), records)
-}
-
-fn expect_summary(input: [u8], rows: Str, exit_code: u8 = 0, stderr: Str = "") {
-  expected = CommandResult { exit_code, stdout: summary_heading + rows, stderr }
-  with_tool(() => {
-    write_file("in", input)
-    expect run_command("--summary in") == expected
-    expect run_command("in --summary") == expected
-    expect run_command("--summary -", input: input) == expected
-  })
 }
 
 test "--summary prints classes, sizes and statistics in place of the bins" with scenarios {
@@ -284,7 +261,7 @@ test "--summary prints classes, sizes and statistics in place of the bins" with 
     3,1.000,0,0,0,10000,2.093,2.762,3.645,8.500,0.306,0.000,0.738
 
     """
-  expect_summary(input, rows)
+  expect run_on(input, "--summary") == CommandResult { stdout: summary_heading + rows }
 }
 
 test "a summary splits the bins that straddle classes" with scenarios {
@@ -297,7 +274,8 @@ test "a summary splits the bins that straddle classes" with scenarios {
     4,1.000,0,1667,6667,1666,2.960,15.625,82.469,6.000,1.838,0.000,0.738
 
     """
-  expect_summary(input, rows, 0, warning(3, 36, "0.750"))
+  expect run_on(input, "--summary")
+    == CommandResult { stdout: summary_heading + rows, stderr: warning(3, 36, "0.750") }
 }
 
 test "a summary's percentiles take the middle of a run of empty bins" with scenarios {
@@ -312,7 +290,8 @@ test "a summary's percentiles take the middle of a run of empty bins" with scena
     3,10.000,0,1000,9000,0,17.948,31.250,125.000,4.943,1.049,-0.351,1.603
 
     """
-  expect_summary(input, rows, 0, warning(3, 44, "10.000"))
+  expect run_on(input, "--summary")
+    == CommandResult { stdout: summary_heading + rows, stderr: warning(3, 44, "10.000") }
 }
 
 test "a summary's total is the sum of the fractions as stored" with scenarios {
@@ -333,7 +312,7 @@ test "a summary's total is the sum of the fractions as stored" with scenarios {
     + warning(2, 26, "16384.500")
     + warning(3, 36, "0.000")
     + warning(4, 46, "0.063")
-  expect_summary(input, rows, 0, stderr)
+  expect run_on(input, "--summary") == CommandResult { stdout: summary_heading + rows, stderr }
 }
 
 test "a summary leaves out refused samples, and reports them" with scenarios {
@@ -348,22 +327,19 @@ test "a summary leaves out refused samples, and reports them" with scenarios {
     refused sample 3 at byte 32: all of its fractions are zero
 
     """
-  expect_summary(input, rows, 1, stderr)
+  expect run_on(input, "--summary")
+    == CommandResult { exit_code: 1, stdout: summary_heading + rows, stderr }
 }
 
 test "a summary of a file that's cut short keeps its whole records" with scenarios {
   input = samples_from(2, 3, [[0.0, 0.0, 0.0, 0.0, 0.0, 1.0], List.filled(6, 1.0)])
-  expect_summary(
-    input[..45],
-    "1,1.000,0,0,0,10000,0.001,0.003,0.006,18.500,0.919,0.000,0.738\n",
-    2,
-    "laser-sizer: the file is cut short: record 2 of 2, at byte 32, has 13 of its 16 bytes\n"
-      + anywhere,
-  )
+  row = "1,1.000,0,0,0,10000,0.001,0.003,0.006,18.500,0.919,0.000,0.738\n"
+  message = "the file is cut short: record 2 of 2, at byte 32, has 13 of its 16 bytes"
+  expect run_on(input[..45], "--summary") == wrong_length(message, summary_heading + row)
 }
 
 test "a summary of no records has only a heading" with scenarios {
-  expect_summary(instrument.file(3, []), "")
+  expect run_on(instrument.file(3, []), "--summary") == CommandResult { stdout: summary_heading }
 }
 
 const out_of_range = "--summary needs bins within phi -12 to 20"
@@ -386,9 +362,7 @@ test "bins out of range stop a summary even if they're empty, or there are no re
   first_edge = i32(each(-120_001, 170_001))
   records = [instrument.record(1, [0.0, 0.25, 0.0])]
   input = instrument.file_with_bins(first_edge, 10_000, 3, records[..each(0, 1)])
-  with_tool(() => {
-    expect run_command("--summary -", input: input) == bad_input(out_of_range)
-  })
+  expect run_on(input, "--summary") == bad_input(out_of_range)
 }
 
 type Damage = intact | cut_by(u8) | extra_byte
@@ -430,22 +404,8 @@ test "the summary in README.md" with scenarios {
     105,1.000,0,10000,0,0,265.632,338.564,554.785,1.484,0.402,-0.334,0.884
 
     """
-  stderr = """
-    refused sample 103 at byte 40: the fraction for phi 1 to 1.5 is NaN
-    refused sample 104 at byte 52: all of its fractions are zero
-
-    """
-  expect_summary(beach, rows, 1, stderr)
-}
-
-fn expect_merged(input: [u8], group_size: Int, stdout: Str, exit_code: u8 = 0, stderr: Str = "") {
-  expected = CommandResult { exit_code, stdout, stderr }
-  with_tool(() => {
-    write_file("in", input)
-    expect run_command("--merge {group_size} in") == expected
-    expect run_command("in --merge {group_size}") == expected
-    expect run_command("--merge {group_size} -", input: input) == expected
-  })
+  expect run_on(beach, "--summary")
+    == CommandResult { exit_code: 1, stdout: summary_heading + rows, stderr: beach_refusals }
 }
 
 fn five_bins_from(first_edge: i32) -> List<u8> {
@@ -454,7 +414,7 @@ fn five_bins_from(first_edge: i32) -> List<u8> {
 
 test "--merge makes wider bins, and a narrower one of those left over" with scenarios {
   stdout = "sample,phi 0 to 2,phi 2 to 4,phi 4 to 5\n1,3750,3750,2500\n2,0,10000,0\n"
-  expect_merged(five_bins_from(0), 2, stdout)
+  expect run_on(five_bins_from(0), "--merge 2") == CommandResult { stdout }
 }
 
 test "sixteenths of a phi merge into halves" with scenarios {
@@ -464,7 +424,8 @@ test "sixteenths of a phi merge into halves" with scenarios {
       0.0, 0.0, 0.0, 0.0, 0.0, 0.0, 0.0, 0.25, 0.5, 0.0, 0.0, 0.0, 0.0, 0.0, 0.0, 0.25,
     ]),
   ])
-  expect_merged(input, 8, "sample,phi 1 to 1.5,phi 1.5 to 2\n7,5000,5000\n3,2500,7500\n")
+  expect run_on(input, "--merge 8")
+    == CommandResult { stdout: "sample,phi 1 to 1.5,phi 1.5 to 2\n7,5000,5000\n3,2500,7500\n" }
 }
 
 fn four_bins() -> List<u8> {
@@ -480,18 +441,20 @@ test "--merge 1 keeps the instrument's bins" with scenarios {
     2,1053,2105,4210,2632
 
     """
-  expect_merged(four_bins(), 1, stdout, 0, four_bins_warnings)
+  expect run_on(four_bins(), "--merge 1") == CommandResult { stdout, stderr: four_bins_warnings }
 }
 
 test "merging at least as many bins as there are gives a single bin" with scenarios {
   stdout = "sample,phi 2 to 6\n1,10000\n2,10000\n"
-  expect_merged(four_bins(), each(4, 5, 65_535), stdout, 0, four_bins_warnings)
+  expect run_on(four_bins(), "--merge {each(4, 5, 65_535)}")
+    == CommandResult { stdout, stderr: four_bins_warnings }
 }
 
 test "two exact halves are shown as halves, though their cells add up to 5001 and 4999"
     with scenarios {
   input = samples_from(0, 1, [List.filled(6, sixth)])
-  expect_merged(input, 3, "sample,phi 0 to 3,phi 3 to 6\n1,5000,5000\n")
+  expect run_on(input, "--merge 3")
+    == CommandResult { stdout: "sample,phi 0 to 3,phi 3 to 6\n1,5000,5000\n" }
 }
 
 test "a refusal in a merged table names the instrument's own bin" with scenarios {
@@ -507,18 +470,17 @@ test "a refusal in a merged table names the instrument's own bin" with scenarios
     refused sample 3 at byte 40: all of its fractions are zero
 
     """
-  expect_merged(input, 2, "sample,phi 0 to 2,phi 2 to 4\n1,6667,3333\n4,2500,7500\n", 1, stderr)
+  expect run_on(input, "--merge 2") == CommandResult {
+    exit_code: 1,
+    stdout: "sample,phi 0 to 2,phi 2 to 4\n1,6667,3333\n4,2500,7500\n",
+    stderr,
+  }
 }
 
 test "a merged table of a file that's cut short keeps its whole records" with scenarios {
-  expect_merged(
-    five_bins_from(3)[..41],
-    3,
-    "sample,phi 3 to 6,phi 6 to 8\n1,6250,3750\n",
-    2,
-    "laser-sizer: the file is cut short: record 2 of 2, at byte 30, has 11 of its 14 bytes\n"
-      + anywhere,
-  )
+  stdout = "sample,phi 3 to 6,phi 6 to 8\n1,6250,3750\n"
+  message = "the file is cut short: record 2 of 2, at byte 30, has 11 of its 14 bytes"
+  expect run_on(five_bins_from(3)[..41], "--merge 3") == wrong_length(message, stdout)
 }
 
 test "a --merge that can't be used prints no table, and is named" with scenarios {
@@ -547,12 +509,8 @@ test "a --merge that can't be used prints no table, and is named" with scenarios
 }
 
 test "the last of several --merge options is used" with scenarios {
-  with_tool(() => {
-    expect run_command("--merge 2 --merge 4 -", input: four_bins()) == CommandResult {
-      stdout: "sample,phi 2 to 6\n1,10000\n2,10000\n",
-      stderr: four_bins_warnings,
-    }
-  })
+  expect run_on(four_bins(), "--merge 2 --merge 4")
+    == CommandResult { stdout: "sample,phi 2 to 6\n1,10000\n2,10000\n", stderr: four_bins_warnings }
 }
 
 test "merging keeps the samples, messages and exit code, and --merge 1 keeps everything" (
@@ -579,30 +537,8 @@ test "the merged table in README.md" with scenarios {
     105,1429,8571
 
     """
-  stderr = """
-    refused sample 103 at byte 40: the fraction for phi 1 to 1.5 is NaN
-    refused sample 104 at byte 52: all of its fractions are zero
-
-    """
-  expect_merged(beach, 2, stdout, 1, stderr)
-}
-
-const beach_heading = "sample,phi 0 to 0.5,phi 0.5 to 1,phi 1 to 1.5,phi 1.5 to 2\n"
-
-const beach_refusals = "refused sample 103 at byte 40: the fraction for phi 1 to 1.5 is NaN\n"
-  + "refused sample 104 at byte 52: all of its fractions are zero\n"
-
-fn warning(number: Int, offset: Int, total: Str) -> Text {
-  "suspect sample {number} at byte {offset}: its fractions add up to {total}, not 1\n"
-}
-
-fn expect_table(input: [u8], stdout: Str, exit_code: u8, stderr: Str) {
-  expected = CommandResult { exit_code, stdout, stderr }
-  with_tool(() => {
-    write_file("in", input)
-    expect run_command("in") == expected
-    expect run_command("-", input: input) == expected
-  })
+  expect run_on(beach, "--merge 2")
+    == CommandResult { exit_code: 1, stdout, stderr: beach_refusals }
 }
 
 test "a record with a flipped bit is suspect" with scenarios {
@@ -610,13 +546,18 @@ test "a record with a flipped bit is suspect" with scenarios {
   input[21] ^= 0x40
   rows = "101,9999,0,1,0\n102,3334,3333,3333,0\n105,0,1429,2857,5714\n"
   stderr = "suspect sample 101 at byte 16: its fractions add up to 6552.900, not 1\n"
-  expect_table(input, beach_heading + rows, 1, stderr + beach_refusals)
+  expect run_on(input)
+    == CommandResult { exit_code: 1, stdout: beach_heading + rows, stderr: stderr + beach_refusals }
 }
 
 test "a record whose end was zeroed is suspect" with scenarios {
   input = concat([beach[..36], [0, 0, 0, 0], beach[40..]])
   rows = "101,1000,2000,3999,3001\n102,5000,5000,0,0\n105,0,1429,2857,5714\n"
-  expect_table(input, beach_heading + rows, 1, warning(102, 28, "0.667") + beach_refusals)
+  expect run_on(input) == CommandResult {
+    exit_code: 1,
+    stdout: beach_heading + rows,
+    stderr: warning(102, 28, "0.667") + beach_refusals,
+  }
 }
 
 const four_bin_heading = "sample,phi 0 to 1,phi 1 to 2,phi 2 to 3,phi 3 to 4\n"
@@ -629,19 +570,20 @@ test "a suspect sample keeps its row, and doesn't change the exit code" with sce
   var input = sound_file()
   input[21] ^= 0x40
   rows = "1,9999,0,1,0\n2,2500,2500,2500,2500\n3,0,2500,2500,5000\n"
-  expect_table(input, four_bin_heading + rows, 0, warning(1, 16, "8192.875"))
+  expect run_on(input)
+    == CommandResult { stdout: four_bin_heading + rows, stderr: warning(1, 16, "8192.875") }
 }
 
 test "a merged table warns of a suspect sample" with scenarios {
   input = concat([sound_file()[..36], [0, 0, 0, 0], sound_file()[40..]])
   stdout = "sample,phi 0 to 2,phi 2 to 4\n1,3750,6250\n2,10000,0\n3,2500,7500\n"
-  expect_merged(input, 2, stdout, 0, warning(2, 28, "0.500"))
+  expect run_on(input, "--merge 2") == CommandResult { stdout, stderr: warning(2, 28, "0.500") }
 }
 
 test "a total of 0.949 is suspect, and 0.953 isn't" with scenarios {
   input = samples_from(0, 1, [[0.875, 0.0625, 0.015625], [0.875, 0.0625, 0.01171875]])
   stdout = "sample,phi 0 to 1,phi 1 to 2,phi 2 to 3\n1,9180,656,164\n2,9218,658,124\n"
-  expect_table(input, stdout, 0, warning(2, 26, "0.949"))
+  expect run_on(input) == CommandResult { stdout, stderr: warning(2, 26, "0.949") }
 }
 
 test "a total of 1.051 is suspect, and 1.047 isn't" with scenarios {
@@ -652,7 +594,11 @@ test "a total of 1.051 is suspect, and 1.047 isn't" with scenarios {
 
     """
   refused = "refused sample 2 at byte 26: the fraction for phi 1 to 2 is NaN\n"
-  expect_summary(input, rows, 1, refused + warning(3, 36, "1.051"))
+  expect run_on(input, "--summary") == CommandResult {
+    exit_code: 1,
+    stdout: summary_heading + rows,
+    stderr: refused + warning(3, 36, "1.051"),
+  }
 }
 
 test "bytes lost from the middle of the beach sample aren't blamed on its end" with scenarios {
@@ -666,10 +612,9 @@ test "bytes lost from the middle of the beach sample aren't blamed on its end" w
 test "a file that's too short keeps its rows, and says that any may be wrong" with scenarios {
   input = concat([sound_file()[..22], sound_file()[24..]])
   rows = "1,1667,6666,1667,0\n872415232,3334,3333,3333,0\n"
-  stderr = warning(1, 16, "0.750")
-    + warning(872415232, 28, "0.750")
-    + "laser-sizer: the file is cut short: record 3 of 3, at byte 40, has 10 of its 12 bytes\n"
-  expect_table(input, four_bin_heading + rows, 2, stderr + anywhere)
+  warnings = warning(1, 16, "0.750") + warning(872415232, 28, "0.750")
+  message = "the file is cut short: record 3 of 3, at byte 40, has 10 of its 12 bytes"
+  expect run_on(input) == wrong_length(message, four_bin_heading + rows, warnings)
 }
 
 test "a file that's too long keeps its rows, and says that any may be wrong" with scenarios {
@@ -679,8 +624,8 @@ test "a file that's too long keeps its rows, and says that any may be wrong" wit
     3,1.000,0,10000,0,0,71.794,125.000,378.929,2.773,0.919,-0.333,0.738
 
     """
-  stderr = "laser-sizer: there's more data after the last record, at byte 52\n"
-  expect_summary(sound_file() + [0, 0], rows, 2, stderr + anywhere)
+  message = "there's more data after the last record, at byte 52"
+  expect run_on(sound_file() + [0, 0], "--summary") == wrong_length(message, summary_heading + rows)
 }
 
 // Replaces `removed` bytes, anywhere after the magic, with `added`.
