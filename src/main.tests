@@ -5,12 +5,18 @@ import system { FakeDisk }
 import server/scenarios { CommandResult, run_command, start_command, write_file }
 import ./instrument { infinity, nan, sixth, smallest, third, two_thirds }
 import ./model
+import ./end_to_end/drawn { DrawnSample, Ending }
+import ./end_to_end/fixtures {
+  beach, beach_heading, beach_refusals, file_with_refusal, first_row, five_bins_from, four_bin_file,
+  four_bin_heading, long_count, long_file, sample_8_refusal, samples_from, second_row,
+  summary_heading, three_bin_file, three_bin_heading,
+}
 
-fn with_tool(scene: fn()) { scenarios.run(main, autostart: false, scene) }
+pub fn with_tool(scene: fn()) { scenarios.run(main, autostart: false, scene) }
 
 // Runs the tool on `input` as a named file, with `options` before and after it, and as standard
 // input. It expects all three runs to end alike, and returns how.
-fn run_on(input: [u8], options: Str = "") -> CommandResult {
+pub fn run_on(input: [u8], options: Str = "") -> CommandResult {
   var outcome = CommandResult {}
   with_tool(() => {
     write_file("in", input)
@@ -22,38 +28,31 @@ fn run_on(input: [u8], options: Str = "") -> CommandResult {
   outcome
 }
 
-const heading = "sample,phi -1 to 0,phi 0 to 1,phi 1 to 2\n"
-const first_row = "7,3334,3333,3333\n"
-const second_row = "4294967295,0,3333,6667\n"
-
-fn good_file() -> List<u8> {
-  instrument.file(3, [
-    instrument.record(7, [third, third, third]),
-    instrument.record(0xffff_ffff, [0.0, third, two_thirds]),
-  ])
-}
-
-fn bad_input(message: Str) -> CommandResult {
+pub fn bad_input(message: Str) -> CommandResult {
   CommandResult { exit_code: 2, stderr: "laser-sizer: {message}\n" }
 }
 
-const anywhere = "laser-sizer: the damage could be anywhere in the file, so any row may be wrong\n"
+pub const anywhere =
+  "laser-sizer: the damage could be anywhere in the file, so any row may be wrong\n"
 
 // `notices` is the refusals and warnings that come before the error.
-fn wrong_length(message: Str, stdout: Str, notices: Str = "") -> CommandResult {
+pub fn wrong_length(message: Str, stdout: Str, notices: Str = "") -> CommandResult {
   CommandResult { exit_code: 2, stdout, stderr: "{notices}laser-sizer: {message}\n{anywhere}" }
 }
 
-fn warning(number: Int, offset: Int, total: Str) -> Text {
+pub fn warning(number: Int, offset: Int, total: Str) -> Text {
   "suspect sample {number} at byte {offset}: its fractions add up to {total}, not 1\n"
 }
 
+pub fn first_column(table: Str) -> List<Text> { table.lines().map(line => Text(line.cut(',').0)) }
+
 test "a file or standard input becomes a table" with scenarios {
-  expect run_on(good_file()) == CommandResult { stdout: heading + first_row + second_row }
+  expect run_on(three_bin_file())
+    == CommandResult { stdout: three_bin_heading + first_row + second_row }
 }
 
 test "a file with no records has only a heading" with scenarios {
-  expect run_on(instrument.file(3, [])) == CommandResult { stdout: heading }
+  expect run_on(instrument.file(3, [])) == CommandResult { stdout: three_bin_heading }
 }
 
 test "refused samples are reported by offset, and left out of the table" with scenarios {
@@ -71,23 +70,22 @@ test "refused samples are reported by offset, and left out of the table" with sc
     refused sample 5 at byte 56: all of its fractions are zero
 
     """
-  expect run_on(input) == CommandResult { exit_code: 1, stdout: heading + first_row, stderr }
+  expect run_on(input)
+    == CommandResult { exit_code: 1, stdout: three_bin_heading + first_row, stderr }
 }
 
 test "a file that's cut short keeps its whole records, and is reported" with scenarios {
   kept = each(0..10)
   message = "the file is cut short: record 2 of 2, at byte 26, has {kept} of its 10 bytes"
-  expect run_on(good_file()[..26 + kept]) == wrong_length(message, heading + first_row)
+  expect run_on(three_bin_file()[..26 + kept])
+    == wrong_length(message, three_bin_heading + first_row)
 }
 
-// The file is several times as long as the first read, which takes 4 KB.
-const long_count = 2000
 type LongFileOffset = Int where 0 <= it < 16 + 10 * long_count
 
 test "a cut at any byte is reported, even after the file is opened" (cut_at: LongFileOffset)
     with Fs, Disk, FileInfo, FileControl = FakeDisk.new() {
-  one = instrument.record(7, [third, third, third])
-  io.save("in", instrument.file(3, List.filled(long_count, one)))
+  io.save("in", long_file([third, third, third]))
   var input = io.reader("in"), is_report_lost = false, table = List<u8>()
   file = read_header(edit input)
   io.open_to_write("in").resize(cut_at)
@@ -111,22 +109,15 @@ test "a cut at any byte is reported, even after the file is opened" (cut_at: Lon
 
 test "data after the last record is reported" with scenarios {
   message = "there's more data after the last record, at byte 36"
-  expect run_on(good_file() + [0]) == wrong_length(message, heading + first_row + second_row)
-}
-
-const refusal = "refused sample 8 at byte 16: the fraction for phi 0 to 1 is NaN\n"
-
-fn file_with_refusal() -> List<u8> {
-  instrument.file(3, [
-    instrument.record(8, [0.25, nan, 0.25]),
-    instrument.record(7, [third, third, third]),
-  ])
+  expect run_on(three_bin_file() + [0])
+    == wrong_length(message, three_bin_heading + first_row + second_row)
 }
 
 test "a file with a refused sample that's also cut short exits with 2" with scenarios {
   kept = each(0..10)
   message = "the file is cut short: record 2 of 2, at byte 26, has {kept} of its 10 bytes"
-  expect run_on(file_with_refusal()[..26 + kept]) == wrong_length(message, heading, refusal)
+  expect run_on(file_with_refusal()[..26 + kept])
+    == wrong_length(message, three_bin_heading, sample_8_refusal)
 }
 
 test "a file with a refused sample and extra data exits with 2" with scenarios {
@@ -134,7 +125,7 @@ test "a file with a refused sample and extra data exits with 2" with scenarios {
   extra = instrument.record(9, [0.25, 0.25, 0.25])[..each(1, 10)]
   message = "there's more data after the last record, at byte 36"
   expect run_on(concat([file_with_refusal(), extra]))
-    == wrong_length(message, heading + first_row, refusal)
+    == wrong_length(message, three_bin_heading + first_row, sample_8_refusal)
 }
 
 test "a header may promise far more records than the file holds" with scenarios {
@@ -142,12 +133,12 @@ test "a header may promise far more records than the file holds" with scenarios 
   promised = u32(each(0x1_0002, 0x8000_0002, 0xffff_ffff))
   message = "the file is cut short: record 3 of {promised}, at byte 36, has 0 of its 10 bytes"
   expect run_on(instrument.promising(promised, file_with_refusal()))
-    == wrong_length(message, heading + first_row, refusal)
+    == wrong_length(message, three_bin_heading + first_row, sample_8_refusal)
 }
 
 test "a header that promises no records doesn't hide them" with scenarios {
-  expect run_on(instrument.promising(0, good_file()))
-    == wrong_length("there's more data after the last record, at byte 16", heading)
+  expect run_on(instrument.promising(0, three_bin_file()))
+    == wrong_length("there's more data after the last record, at byte 16", three_bin_heading)
 }
 
 test "a pause in standard input isn't taken for its end" with scenarios {
@@ -160,16 +151,17 @@ test "a pause in standard input isn't taken for its end" with scenarios {
     process.type_bytes(input[pause_at..])
     process.close_input()
     expect process.wait_for_exit(1m) == 1
-    expect process.stdout() == heading + first_row and process.stderr() == refusal
+    expect process.stdout() == three_bin_heading + first_row
+      and process.stderr() == sample_8_refusal
   })
 }
 
 test "input that can't be used prints no table" with scenarios {
   with_tool(() => {
     expect run_command("x") == bad_input("\"x\": no such file or folder")
-    expect run_command("-", input: heading)
+    expect run_command("-", input: three_bin_heading)
       == bad_input("this isn't a laser sizer file, since it doesn't begin with LSZ1")
-    expect run_command("-", input: good_file()[..15])
+    expect run_command("-", input: three_bin_file()[..15])
       == bad_input("the file ends inside its header")
     expect run_command("").exit_code == 2
     expect run_command("--help").stdout.contains("usage")
@@ -178,34 +170,17 @@ test "input that can't be used prints no table" with scenarios {
 
 test "a reader that goes away ends the tool with 141" with scenarios {
   with_tool(() => {
-    write_file("in", good_file())
+    write_file("in", three_bin_file())
     process = start_command("in")
     process.close_output()
     expect process.wait_for_exit(1m) == 141
   })
 }
 
-// Most bit patterns would get a record refused, so this leans toward valid ones, zeros, ties and
-// totals near 1.
-type Fraction = any_pattern(u16) | valid(ValidPattern) | empty | tied | near_half(NearHalf)
-type ValidPattern = u16 where it < 0x7c00
-type NearHalf = u16 where 0x3700 <= it <= 0x3880  // from 0.4375 to 0.5625
-
-fn Fraction.bits(self) -> u16 {
-  match self {
-    :any_pattern(bits) => bits
-    :valid(bits) => bits
-    :empty => instrument.pattern_of(0.0)
-    :tied => instrument.pattern_of(0.25)
-    :near_half(bits) => bits
-  }
-}
-
-test "a whole run matches the model" (samples: List<(u32, [Fraction; 3])>) with scenarios {
-  var records = List<List<u8>>(), expected = CommandResult { stdout: heading }
-  for index, (number, sample) in samples {
-    patterns = sample.map(fraction => fraction.bits())
-    records.push(instrument.record_of_patterns(number, patterns))
+test "a whole run matches the model" (samples: List<DrawnSample>) with scenarios {
+  var expected = CommandResult { stdout: three_bin_heading }
+  for index, sample in samples {
+    (number, patterns) = (sample.number, sample.patterns())
     if model.reason_to_refuse(patterns) is some(reason) {
       expected.exit_code = 1
       expected.stderr += "refused sample {number} at byte {16 + 10 * index}: {reason}\n"
@@ -218,14 +193,8 @@ test "a whole run matches the model" (samples: List<(u32, [Fraction; 3])>) with 
     }
   }
 
-  expect run_on(instrument.file(3, records)) == expected
+  expect run_on(drawn.file(samples)) == expected
 }
-
-const beach: [u8] = embed "../samples/beach.lsz"
-const beach_heading = "sample,phi 0 to 0.5,phi 0.5 to 1,phi 1 to 1.5,phi 1.5 to 2\n"
-
-const beach_refusals = "refused sample 103 at byte 40: the fraction for phi 1 to 1.5 is NaN\n"
-  + "refused sample 104 at byte 52: all of its fractions are zero\n"
 
 // Sample 101 is 0.1, 0.2, 0.4 and 0.3. As 16-bit floats, their exact shares are 999.9, 1999.8,
 // 3999.5 and 3000.9.
@@ -238,15 +207,6 @@ test "the example in README.md" with scenarios {
 
     """
   expect run_on(beach) == CommandResult { exit_code: 1, stdout, stderr: beach_refusals }
-}
-
-const summary_heading = "sample,total,gravel,sand,silt,clay,D10 um,D50 um,D90 um,mean phi,"
-  + "sorting phi,skewness,kurtosis\n"
-
-// A file whose samples are numbered from 1. The edge and the width are in whole phi.
-fn samples_from(first_edge: i32, bin_width: u16, samples: [List<F64>]) -> List<u8> {
-  records = List.filled_by(samples.size, index => instrument.record(u32(index + 1), samples[index]))
-  instrument.file_with_bins(first_edge * 10_000, bin_width * 10_000, u16(samples[0].size), records)
 }
 
 test "--summary prints classes, sizes and statistics in place of the bins" with scenarios {
@@ -365,30 +325,11 @@ test "bins out of range stop a summary even if they're empty, or there are no re
   expect run_on(input, "--summary") == bad_input(out_of_range)
 }
 
-type Damage = intact | cut_by(u8) | extra_byte
-
-fn first_column(table: Str) -> List<Text> { table.lines().map(line => Text(line.cut(',').0)) }
-
-fn damaged_file(samples: [(u32, [Fraction; 3])], damage: Damage) -> List<u8> {
-  records = samples.map(((number, sample)) => {
-    instrument.record_of_patterns(number, sample.map(fraction => fraction.bits()))
-  })
-
-  var input = instrument.file(3, records)
-  match damage {
-    :intact => {}
-    :cut_by(count) => input.truncate(max(input.size - count, 0))
-    :extra_byte => input.push(0)
-  }
-
-  input
-}
-
 test "a summary has the bin table's samples, messages and exit code" (
-  samples: List<(u32, [Fraction; 3])>,
-  damage: Damage,
+  samples: List<DrawnSample>,
+  ending: Ending,
 ) with scenarios {
-  input = damaged_file(samples, damage)
+  input = ending.applied_to(drawn.file(samples))
   with_tool(() => {
     bins = run_command("-", input: input)
     summaries = run_command("--summary -", input: input)
@@ -408,10 +349,6 @@ test "the summary in README.md" with scenarios {
     == CommandResult { exit_code: 1, stdout: summary_heading + rows, stderr: beach_refusals }
 }
 
-fn five_bins_from(first_edge: i32) -> List<u8> {
-  samples_from(first_edge, 1, [[0.125, 0.25, 0.25, 0.125, 0.25], [0.0, 0.0, 0.5, 0.5, 0.0]])
-}
-
 test "--merge makes wider bins, and a narrower one of those left over" with scenarios {
   stdout = "sample,phi 0 to 2,phi 2 to 4,phi 4 to 5\n1,3750,3750,2500\n2,0,10000,0\n"
   expect run_on(five_bins_from(0), "--merge 2") == CommandResult { stdout }
@@ -428,11 +365,11 @@ test "sixteenths of a phi merge into halves" with scenarios {
     == CommandResult { stdout: "sample,phi 1 to 1.5,phi 1.5 to 2\n7,5000,5000\n3,2500,7500\n" }
 }
 
-fn four_bins() -> List<u8> {
+fn suspect_file() -> List<u8> {
   samples_from(2, 1, [[0.25, 0.25, 0.25, 0.0], [0.1, 0.2, 0.4, 0.25]])
 }
 
-const four_bins_warnings = warning(1, 16, "0.750") + warning(2, 28, "0.950")
+const suspect_file_warnings = warning(1, 16, "0.750") + warning(2, 28, "0.950")
 
 test "--merge 1 keeps the instrument's bins" with scenarios {
   stdout = """
@@ -441,13 +378,14 @@ test "--merge 1 keeps the instrument's bins" with scenarios {
     2,1053,2105,4210,2632
 
     """
-  expect run_on(four_bins(), "--merge 1") == CommandResult { stdout, stderr: four_bins_warnings }
+  expect run_on(suspect_file(), "--merge 1")
+    == CommandResult { stdout, stderr: suspect_file_warnings }
 }
 
 test "merging at least as many bins as there are gives a single bin" with scenarios {
   stdout = "sample,phi 2 to 6\n1,10000\n2,10000\n"
-  expect run_on(four_bins(), "--merge {each(4, 5, 65_535)}")
-    == CommandResult { stdout, stderr: four_bins_warnings }
+  expect run_on(suspect_file(), "--merge {each(4, 5, 65_535)}")
+    == CommandResult { stdout, stderr: suspect_file_warnings }
 }
 
 test "two exact halves are shown as halves, though their cells add up to 5001 and 4999"
@@ -509,15 +447,17 @@ test "a --merge that can't be used prints no table, and is named" with scenarios
 }
 
 test "the last of several --merge options is used" with scenarios {
-  expect run_on(four_bins(), "--merge 2 --merge 4")
-    == CommandResult { stdout: "sample,phi 2 to 6\n1,10000\n2,10000\n", stderr: four_bins_warnings }
+  expect run_on(suspect_file(), "--merge 2 --merge 4") == CommandResult {
+    stdout: "sample,phi 2 to 6\n1,10000\n2,10000\n",
+    stderr: suspect_file_warnings,
+  }
 }
 
 test "merging keeps the samples, messages and exit code, and --merge 1 keeps everything" (
-  samples: List<(u32, [Fraction; 3])>,
-  damage: Damage,
+  samples: List<DrawnSample>,
+  ending: Ending,
 ) with scenarios {
-  input = damaged_file(samples, damage)
+  input = ending.applied_to(drawn.file(samples))
   with_tool(() => {
     bins = run_command("-", input: input)
     expect run_command("--merge 1 -", input: input) == bins
@@ -560,14 +500,8 @@ test "a record whose end was zeroed is suspect" with scenarios {
   }
 }
 
-const four_bin_heading = "sample,phi 0 to 1,phi 1 to 2,phi 2 to 3,phi 3 to 4\n"
-
-fn sound_file() -> List<u8> {
-  samples_from(0, 1, [[0.125, 0.25, 0.5, 0.125], [0.25, 0.25, 0.25, 0.25], [0.0, 0.25, 0.25, 0.5]])
-}
-
 test "a suspect sample keeps its row, and doesn't change the exit code" with scenarios {
-  var input = sound_file()
+  var input = four_bin_file()
   input[21] ^= 0x40
   rows = "1,9999,0,1,0\n2,2500,2500,2500,2500\n3,0,2500,2500,5000\n"
   expect run_on(input)
@@ -575,7 +509,7 @@ test "a suspect sample keeps its row, and doesn't change the exit code" with sce
 }
 
 test "a merged table warns of a suspect sample" with scenarios {
-  input = concat([sound_file()[..36], [0, 0, 0, 0], sound_file()[40..]])
+  input = concat([four_bin_file()[..36], [0, 0, 0, 0], four_bin_file()[40..]])
   stdout = "sample,phi 0 to 2,phi 2 to 4\n1,3750,6250\n2,10000,0\n3,2500,7500\n"
   expect run_on(input, "--merge 2") == CommandResult { stdout, stderr: warning(2, 28, "0.500") }
 }
@@ -610,7 +544,7 @@ test "bytes lost from the middle of the beach sample aren't blamed on its end" w
 }
 
 test "a file that's too short keeps its rows, and says that any may be wrong" with scenarios {
-  input = concat([sound_file()[..22], sound_file()[24..]])
+  input = concat([four_bin_file()[..22], four_bin_file()[24..]])
   rows = "1,1667,6666,1667,0\n872415232,3334,3333,3333,0\n"
   warnings = warning(1, 16, "0.750") + warning(872415232, 28, "0.750")
   message = "the file is cut short: record 3 of 3, at byte 40, has 10 of its 12 bytes"
@@ -625,7 +559,8 @@ test "a file that's too long keeps its rows, and says that any may be wrong" wit
 
     """
   message = "there's more data after the last record, at byte 52"
-  expect run_on(sound_file() + [0, 0], "--summary") == wrong_length(message, summary_heading + rows)
+  expect run_on(four_bin_file() + [0, 0], "--summary")
+    == wrong_length(message, summary_heading + rows)
 }
 
 // Replaces `removed` bytes, anywhere after the magic, with `added`.
@@ -639,10 +574,10 @@ fn Splice.applied_to(self, bytes: [u8]) -> List<u8> {
 }
 
 test "the rows are doubted exactly when a file's length isn't what its header says" (
-  samples: List<(u32, [Fraction; 3])>,
+  samples: List<DrawnSample>,
   splice: Splice,
 ) with scenarios {
-  input = splice.applied_to(damaged_file(samples, :intact))
+  input = splice.applied_to(drawn.file(samples))
   is_wrong_length = model.promised_size(input) is some(size) and size != input.size
   with_tool(() => {
     write_file("in", input)
@@ -660,10 +595,6 @@ test "the rows are doubted exactly when a file's length isn't what its header sa
 }
 
 const changed = "laser-sizer: the file changed while it was being read, so any row may be wrong\n"
-
-fn long_file(fractions: [F64]) -> List<u8> {
-  instrument.file(3, List.filled(long_count, instrument.record(7, fractions)))
-}
 
 // Decodes a long file, and calls `meddle` before one of the run's file operations, trying each in
 // turn. Also returns whether the table had been begun, but not finished, by then.
@@ -694,6 +625,7 @@ fn decode_while(meddle: concurrent fn() fails io.Error) -> (CommandResult, Bool)
   (outcome, printed is some(so_far) and 0 < so_far.size < outcome.stdout.size)
 }
 
+// What gives a file another size or modification time.
 type Edit = overwrite | append | append_keeping_time | backdate | shorten
 
 fn Edit.apply(self) fails io.Error {
@@ -717,7 +649,7 @@ test "a file that's edited at any point gives one version's result, or its rows 
   with_tool(() => {
     (outcome, was_under_way) = decode_while(() => change.apply())
     is_doubted = outcome.exit_code == 2 and outcome.stderr.ends_with("so any row may be wrong\n")
-    unedited = CommandResult { stdout: heading + first_row.repeat(long_count) }
+    unedited = CommandResult { stdout: three_bin_heading + first_row.repeat(long_count) }
     expect is_doubted or not was_under_way and (outcome == unedited or outcome == run_command("in"))
     if was_under_way and change is not :shorten {
       expect outcome.stderr == changed and outcome.stdout.lines().size == 1 + long_count
@@ -725,24 +657,25 @@ test "a file that's edited at any point gives one version's result, or its rows 
   })
 }
 
-type NameChange = rename | remove | replace | chmod
+// What can be done to a file without changing its bytes or its modification time.
+type HarmlessChange = rename | remove | replace | chmod
 
-fn NameChange.apply(self) fails io.Error {
+fn HarmlessChange.apply(self) fails io.Error {
   match self {
     :rename => io.rename("in", "elsewhere")
     :remove => io.remove("in")
-    :replace => io.save("in", good_file())
+    :replace => io.save("in", three_bin_file())
     :chmod => file_details.chmod("in", 0o644)
   }
 }
 
 test "a file whose bytes are left alone is read whole, with no message" with scenarios {
-  change = each(NameChange.all)
+  change = each(HarmlessChange.all)
   with_tool(() => {
     (outcome, was_under_way) = decode_while(() => change.apply())
 
     // The name may have changed before the file was opened.
-    expect outcome == CommandResult { stdout: heading + first_row.repeat(long_count) }
+    expect outcome == CommandResult { stdout: three_bin_heading + first_row.repeat(long_count) }
       or not was_under_way and outcome == run_command("in")
   })
 }
@@ -754,7 +687,7 @@ test "a failing disk is reported, and never as a change to the file" with scenar
     scenarios.main_host().edit_disk(disk => { disk.failing_calls = [failing_call] })
     outcome = run_command("in")
     if outcome.exit_code == 0 {
-      expect outcome == CommandResult { stdout: heading + first_row.repeat(long_count) }
+      expect outcome == CommandResult { stdout: three_bin_heading + first_row.repeat(long_count) }
     } else {
       expect outcome.exit_code == 2 and outcome.stderr.starts_with("laser-sizer: \"in\": ")
       expect failing_call < 11  // So no call was left out.
