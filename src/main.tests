@@ -1,9 +1,7 @@
 // These tests run the real main on a simulated machine.
-import file_details
-import sim
 import system { FakeDisk }
 import server/scenarios { CommandResult, run_command, start_command, write_file }
-import ./instrument { infinity, nan, sixth, smallest, third, two_thirds }
+import ./instrument { infinity, nan, sixth, smallest, third }
 import ./model
 import ./end_to_end/drawn { DrawnSample, Ending }
 import ./end_to_end/fixtures {
@@ -31,6 +29,8 @@ pub fn run_on(input: [u8], options: Str = "") -> CommandResult {
 pub fn bad_input(message: Str) -> CommandResult {
   CommandResult { exit_code: 2, stderr: "laser-sizer: {message}\n" }
 }
+
+pub const out_of_range = "--summary needs bins within phi -12 to 20"
 
 pub const anywhere =
   "laser-sizer: the damage could be anywhere in the file, so any row may be wrong\n"
@@ -74,13 +74,6 @@ test "refused samples are reported by offset, and left out of the table" with sc
     == CommandResult { exit_code: 1, stdout: three_bin_heading + first_row, stderr }
 }
 
-test "a file that's cut short keeps its whole records, and is reported" with scenarios {
-  kept = each(0..10)
-  message = "the file is cut short: record 2 of 2, at byte 26, has {kept} of its 10 bytes"
-  expect run_on(three_bin_file()[..26 + kept])
-    == wrong_length(message, three_bin_heading + first_row)
-}
-
 type LongFileOffset = Int where 0 <= it < 16 + 10 * long_count
 
 test "a cut at any byte is reported, even after the file is opened" (cut_at: LongFileOffset)
@@ -105,40 +98,6 @@ test "a cut at any byte is reported, even after the file is opened" (cut_at: Lon
 
   // Records that were read before the cut may have rows too.
   expect table.starts_with(first_row.repeat(max(cut_at - 16, 0) / 10))
-}
-
-test "data after the last record is reported" with scenarios {
-  message = "there's more data after the last record, at byte 36"
-  expect run_on(three_bin_file() + [0])
-    == wrong_length(message, three_bin_heading + first_row + second_row)
-}
-
-test "a file with a refused sample that's also cut short exits with 2" with scenarios {
-  kept = each(0..10)
-  message = "the file is cut short: record 2 of 2, at byte 26, has {kept} of its 10 bytes"
-  expect run_on(file_with_refusal()[..26 + kept])
-    == wrong_length(message, three_bin_heading, sample_8_refusal)
-}
-
-test "a file with a refused sample and extra data exits with 2" with scenarios {
-  // Even a whole, valid record gets no row if the header doesn't count it.
-  extra = instrument.record(9, [0.25, 0.25, 0.25])[..each(1, 10)]
-  message = "there's more data after the last record, at byte 36"
-  expect run_on(concat([file_with_refusal(), extra]))
-    == wrong_length(message, three_bin_heading + first_row, sample_8_refusal)
-}
-
-test "a header may promise far more records than the file holds" with scenarios {
-  // If the count were cut to 16 or 31 bits, the first two would match the file.
-  promised = u32(each(0x1_0002, 0x8000_0002, 0xffff_ffff))
-  message = "the file is cut short: record 3 of {promised}, at byte 36, has 0 of its 10 bytes"
-  expect run_on(instrument.promising(promised, file_with_refusal()))
-    == wrong_length(message, three_bin_heading + first_row, sample_8_refusal)
-}
-
-test "a header that promises no records doesn't hide them" with scenarios {
-  expect run_on(instrument.promising(0, three_bin_file()))
-    == wrong_length("there's more data after the last record, at byte 16", three_bin_heading)
 }
 
 test "a pause in standard input isn't taken for its end" with scenarios {
@@ -291,18 +250,9 @@ test "a summary leaves out refused samples, and reports them" with scenarios {
     == CommandResult { exit_code: 1, stdout: summary_heading + rows, stderr }
 }
 
-test "a summary of a file that's cut short keeps its whole records" with scenarios {
-  input = samples_from(2, 3, [[0.0, 0.0, 0.0, 0.0, 0.0, 1.0], List.filled(6, 1.0)])
-  row = "1,1.000,0,0,0,10000,0.001,0.003,0.006,18.500,0.919,0.000,0.738\n"
-  message = "the file is cut short: record 2 of 2, at byte 32, has 13 of its 16 bytes"
-  expect run_on(input[..45], "--summary") == wrong_length(message, summary_heading + row)
-}
-
 test "a summary of no records has only a heading" with scenarios {
   expect run_on(instrument.file(3, []), "--summary") == CommandResult { stdout: summary_heading }
 }
-
-const out_of_range = "--summary needs bins within phi -12 to 20"
 
 test "only a summary needs bins within phi -12 to 20" with scenarios {
   stdout = """
@@ -413,12 +363,6 @@ test "a refusal in a merged table names the instrument's own bin" with scenarios
     stdout: "sample,phi 0 to 2,phi 2 to 4\n1,6667,3333\n4,2500,7500\n",
     stderr,
   }
-}
-
-test "a merged table of a file that's cut short keeps its whole records" with scenarios {
-  stdout = "sample,phi 3 to 6,phi 6 to 8\n1,6250,3750\n"
-  message = "the file is cut short: record 2 of 2, at byte 30, has 11 of its 14 bytes"
-  expect run_on(five_bins_from(3)[..41], "--merge 3") == wrong_length(message, stdout)
 }
 
 test "a --merge that can't be used prints no table, and is named" with scenarios {
@@ -533,164 +477,4 @@ test "a total of 1.051 is suspect, and 1.047 isn't" with scenarios {
     stdout: summary_heading + rows,
     stderr: refused + warning(3, 36, "1.051"),
   }
-}
-
-test "bytes lost from the middle of the beach sample aren't blamed on its end" with scenarios {
-  with_tool(() => {
-    outcome = run_command("-", input: concat([beach[..22], beach[24..]]))
-    expect outcome.exit_code == 2 and first_column(outcome.stdout).has("894763008")
-    expect outcome.stderr.ends_with("record 5 of 5, at byte 64, has 10 of its 12 bytes\n{anywhere}")
-  })
-}
-
-test "a file that's too short keeps its rows, and says that any may be wrong" with scenarios {
-  input = concat([four_bin_file()[..22], four_bin_file()[24..]])
-  rows = "1,1667,6666,1667,0\n872415232,3334,3333,3333,0\n"
-  warnings = warning(1, 16, "0.750") + warning(872415232, 28, "0.750")
-  message = "the file is cut short: record 3 of 3, at byte 40, has 10 of its 12 bytes"
-  expect run_on(input) == wrong_length(message, four_bin_heading + rows, warnings)
-}
-
-test "a file that's too long keeps its rows, and says that any may be wrong" with scenarios {
-  rows = """
-    1,1.000,0,10000,0,0,108.819,210.224,574.349,2.107,0.932,-0.198,1.049
-    2,1.000,0,10000,0,0,82.469,250.000,757.858,2.000,1.225,0.000,0.738
-    3,1.000,0,10000,0,0,71.794,125.000,378.929,2.773,0.919,-0.333,0.738
-
-    """
-  message = "there's more data after the last record, at byte 52"
-  expect run_on(four_bin_file() + [0, 0], "--summary")
-    == wrong_length(message, summary_heading + rows)
-}
-
-// Replaces `removed` bytes, anywhere after the magic, with `added`.
-type Splice { at: u8, removed: SpliceSize, added: SpliceBytes }
-type SpliceSize = Int where 0 <= it <= 12
-type SpliceBytes = List<u8> where it.size <= 12
-
-fn Splice.applied_to(self, bytes: [u8]) -> List<u8> {
-  at = 4 + Int(@at) % (bytes.size - 3)
-  concat([bytes[..at], @added, bytes[min(at + @removed, bytes.size)..]])
-}
-
-test "the rows are doubted exactly when a file's length isn't what its header says" (
-  samples: List<DrawnSample>,
-  splice: Splice,
-) with scenarios {
-  input = splice.applied_to(drawn.file(samples))
-  is_wrong_length = model.promised_size(input) is some(size) and size != input.size
-  with_tool(() => {
-    write_file("in", input)
-    for arguments in ["in", "-", "--merge 2 in", "--summary in"] {
-      outcome = run_command(arguments, input: input)
-      if outcome.stderr == "laser-sizer: {out_of_range}\n" { continue }
-      if is_wrong_length {
-        expect outcome.exit_code == 2 and outcome.stderr.ends_with(anywhere)
-        expect outcome.stderr.count("laser-sizer: ") == 2
-      } else {
-        expect not outcome.stderr.contains(anywhere)
-      }
-    }
-  })
-}
-
-const changed = "laser-sizer: the file changed while it was being read, so any row may be wrong\n"
-
-// Decodes a long file, and calls `meddle` before one of the run's file operations, trying each in
-// turn. Also returns whether the table had been begun, but not finished, by then.
-fn decode_while(meddle: concurrent fn() fails io.Error) -> (CommandResult, Bool) {
-  write_file("in", long_file([third, third, third]))
-  scenarios.wait(1s)
-
-  operation = each(1..=12)
-  process = start_command("in")
-  (exit_code, printed) = sim.pause_at_file_operation(
-    operation,
-    1m,
-    () => process.wait_for_exit(1m),
-    _ => {
-      meddle() catch e { panic("{e}") }
-      process.stdout()
-    },
-  )
-
-  if operation == 12 { expect printed is none }  // So no operation was left out.
-
-  outcome = CommandResult {
-    exit_code: exit_code else panic("the run ends"),
-    stdout: process.stdout(),
-    stderr: process.stderr(),
-  }
-
-  (outcome, printed is some(so_far) and 0 < so_far.size < outcome.stdout.size)
-}
-
-// What gives a file another size or modification time.
-type Edit = overwrite | append | append_keeping_time | backdate | shorten
-
-fn Edit.apply(self) fails io.Error {
-  file = io.open_to_write("in")
-  match self {
-    :overwrite => file.write_at(0, long_file([0.0, third, two_thirds]))
-    :append => file.add(instrument.record(8, [third, third, third]))
-    :append_keeping_time => {
-      modified = file.stat().modified
-      file.add([0])
-      file_details.set_metadata(file, modified: modified)
-    }
-    :backdate => file_details.set_metadata(file, modified: system.FileTime.from_seconds(0))
-    :shorten => file.resize(5000)
-  }
-}
-
-test "a file that's edited at any point gives one version's result, or its rows are doubted"
-    with scenarios {
-  change = each(Edit.all)
-  with_tool(() => {
-    (outcome, was_under_way) = decode_while(() => change.apply())
-    is_doubted = outcome.exit_code == 2 and outcome.stderr.ends_with("so any row may be wrong\n")
-    unedited = CommandResult { stdout: three_bin_heading + first_row.repeat(long_count) }
-    expect is_doubted or not was_under_way and (outcome == unedited or outcome == run_command("in"))
-    if was_under_way and change is not :shorten {
-      expect outcome.stderr == changed and outcome.stdout.lines().size == 1 + long_count
-    }
-  })
-}
-
-// What can be done to a file without changing its bytes or its modification time.
-type HarmlessChange = rename | remove | replace | chmod
-
-fn HarmlessChange.apply(self) fails io.Error {
-  match self {
-    :rename => io.rename("in", "elsewhere")
-    :remove => io.remove("in")
-    :replace => io.save("in", three_bin_file())
-    :chmod => file_details.chmod("in", 0o644)
-  }
-}
-
-test "a file whose bytes are left alone is read whole, with no message" with scenarios {
-  change = each(HarmlessChange.all)
-  with_tool(() => {
-    (outcome, was_under_way) = decode_while(() => change.apply())
-
-    // The name may have changed before the file was opened.
-    expect outcome == CommandResult { stdout: three_bin_heading + first_row.repeat(long_count) }
-      or not was_under_way and outcome == run_command("in")
-  })
-}
-
-test "a failing disk is reported, and never as a change to the file" with scenarios {
-  failing_call = each(0..12)
-  with_tool(() => {
-    write_file("in", long_file([third, third, third]))
-    scenarios.main_host().edit_disk(disk => { disk.failing_calls = [failing_call] })
-    outcome = run_command("in")
-    if outcome.exit_code == 0 {
-      expect outcome == CommandResult { stdout: three_bin_heading + first_row.repeat(long_count) }
-    } else {
-      expect outcome.exit_code == 2 and outcome.stderr.starts_with("laser-sizer: \"in\": ")
-      expect failing_call < 11  // So no call was left out.
-    }
-  })
 }
