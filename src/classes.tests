@@ -1,7 +1,6 @@
 import ./instrument
 import ./model
-
-const heaviest = (1 << 40) - 1
+import ./rounding { heaviest }
 
 fn shares(first_edge: Int, bin_width: Int, weights: [Weight]) -> List<Int> {
   to_hundredths(instrument.bins(first_edge, bin_width, weights.size), weights)

@@ -1,6 +1,5 @@
 import ./model
-
-const heaviest = (1 << 40) - 1
+import ./rounding { heaviest }
 
 test "bins are merged from the coarse end, and those left over make one more" {
   expect to_hundredths([1, 2, 2, 1, 2], 1) == [1250, 2500, 2500, 1250, 2500]

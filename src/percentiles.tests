@@ -1,4 +1,5 @@
 import ./instrument
+import ./rounding { heaviest }
 
 // The bins are one phi wide, from -1 phi.
 fn percentile(weights: [Weight], percent: Percent) -> ExactPhi {
@@ -27,7 +28,7 @@ test "the least sediment takes a percentile to one side of the empty bins" {
 }
 
 test "the most bins, with the heaviest weights" {
-  weights = List.filled(65_535, Weight((1 << 40) - 1))
+  weights = List.filled(65_535, Weight(heaviest))
   file = instrument.bins(-65_535, 4, 65_535)
   expect find(file, weights, weights.sum(), 95).equals(280 * 65_535, 1_000_000)
 }

@@ -1,6 +1,7 @@
 import ./model
 
-const heaviest = (1 << 40) - 1
+// The largest Weight.
+pub const heaviest = (1 << 40) - 1
 
 expect to_hundredths([5]) == [10_000]
 expect to_hundredths([1, 0, 3]) == [2500, 0, 7500]

@@ -8,7 +8,7 @@ fn row(first_edge: Int, bin_width: Int, weights: [Weight]) -> Text {
   report.summary_row(1, summarize(file, weights))
 }
 
-test "the ticket's example" {
+test "equal bins of gravel and sand have their median on the boundary between them" {
   expect row(-20_000, 10_000, [half, half])
     == "1,1.000,5000,5000,0,0,1148.698,2000.000,3482.202,-1.000,0.613,0.000,0.738\n"
 }
