@@ -56,6 +56,14 @@ test "input that can't be used prints no table" with scenarios {
   })
 }
 
+test "a bad header prints no table, though a sound record follows it" with scenarios {
+  records = [instrument.record(1, [0.5, 0.25, 0.25])]
+  expect run_on(concat(["LSZ2", instrument.file_with_bins(0, 10_000, 3, records)[4..]]))
+    == bad_input("this isn't a laser sizer file, since it doesn't begin with LSZ1")
+  expect run_on(instrument.file_with_bins(0, 0, 3, records))
+    == bad_input("the header says that the bins have no width")
+}
+
 test "a pause in standard input isn't taken for its end" with scenarios {
   input = file_with_refusal()
   pause_at = each(1..36)

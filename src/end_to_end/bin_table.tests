@@ -28,6 +28,25 @@ test "a file or standard input becomes a table" with scenarios {
 
 test "a file with no records has only a heading" with scenarios {
   expect run_on(instrument.file(3, [])) == CommandResult { stdout: three_bin_heading }
+  expect run_on(instrument.file_with_bins(0, 10_000, 3, []))
+    == CommandResult { stdout: "sample,phi 0 to 1,phi 1 to 2,phi 2 to 3\n" }
+}
+
+test "a tie goes to the coarser bin, and sample numbers may repeat or go down" with scenarios {
+  // The exact shares are 312.5, 937.5 and 8750.
+  input = instrument.file_with_bins(0, 10_000, 3, [
+    instrument.record(5, [0.03125, 0.09375, 0.875]),
+    instrument.record(5, [0.875, 0.09375, 0.03125]),
+    instrument.record(2, [0.09375, 0.875, 0.03125]),
+  ])
+  stdout = """
+    sample,phi 0 to 1,phi 1 to 2,phi 2 to 3
+    5,313,937,8750
+    5,8750,938,312
+    2,938,8750,312
+
+    """
+  expect run_on(input) == CommandResult { stdout }
 }
 
 test "a whole run matches the model" (samples: List<DrawnSample>) with scenarios {

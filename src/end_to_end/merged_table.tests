@@ -70,6 +70,14 @@ test "the last of several --merge options is used" with scenarios {
   }
 }
 
+test "--merge may come on both sides of the file, and the last is still used" with scenarios {
+  with_tool(() => {
+    write_file("in", samples_from(0, 1, [[0.125, 0.25, 0.125, 0.5]]))
+    expect run_command("--merge 3 in --merge 2")
+      == CommandResult { stdout: "sample,phi 0 to 2,phi 2 to 4\n1,3750,6250\n" }
+  })
+}
+
 test "merging keeps the samples, messages and exit code, and --merge 1 keeps everything" (
   samples: List<DrawnSample>,
   ending: Ending,

@@ -23,6 +23,14 @@ test "refused samples are reported by offset, and left out of the table" with sc
     == CommandResult { exit_code: 1, stdout: three_bin_heading + first_row, stderr }
 }
 
+test "a sample with several bad fractions is refused once, for the first" with scenarios {
+  expect run_on(samples_from(0, 1, [[0.5, infinity, nan], [0.5, 0.25, 0.25]])) == CommandResult {
+    exit_code: 1,
+    stdout: "sample,phi 0 to 1,phi 1 to 2,phi 2 to 3\n2,5000,2500,2500\n",
+    stderr: "refused sample 1 at byte 16: the fraction for phi 1 to 2 is infinite\n",
+  }
+}
+
 test "a summary leaves out refused samples, and reports them" with scenarios {
   input = samples_from(3, 1, [[0.5, 0.5], [0.5, nan], [0.0, 0.0], [0.25, 0.75]])
   rows = """

@@ -119,3 +119,8 @@ test "bins out of range stop a summary even if they're empty, or there are no re
   input = instrument.file_with_bins(first_edge, 10_000, 3, records[..each(0, 1)])
   expect run_on(input, "--summary") == bad_input(out_of_range)
 }
+
+test "bins that end a whole phi out of range stop a summary of no records" with scenarios {
+  input = instrument.file_with_bins(70_000, 10_000, 14, [])
+  expect run_on(input, "--summary") == bad_input(out_of_range)
+}

@@ -58,6 +58,15 @@ test "a file with a refused sample and extra data exits with 2" with scenarios {
     == wrong_length(message, three_bin_heading + first_row, sample_8_refusal)
 }
 
+test "only the records that the header counts are refused or printed" with scenarios {
+  input = samples_from(0, 1, [[0.0, 0.0, 0.0], [0.25, 0.25, 0.5], [1.0, 0.0, 0.0]])
+  expect run_on(instrument.promising(2, input)) == wrong_length(
+    "there's more data after the last record, at byte 36",
+    "sample,phi 0 to 1,phi 1 to 2,phi 2 to 3\n2,2500,2500,5000\n",
+    "refused sample 1 at byte 16: all of its fractions are zero\n",
+  )
+}
+
 test "a header that promises no records doesn't hide them" with scenarios {
   expect run_on(instrument.promising(0, three_bin_file()))
     == wrong_length("there's more data after the last record, at byte 16", three_bin_heading)
