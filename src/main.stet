@@ -1,6 +1,6 @@
 // laser-sizer [--summary | --merge N] FILE
 //
-// Prints an instrument file's samples as a table, and reports those that it refuses or suspects on
+// Prints an instrument file's samples as a table, and lists those that it refuses or suspects on
 // standard error. It holds only one record at a time.
 must not panic
 
@@ -9,10 +9,11 @@ import io
 import system
 import ./header { Header, coarsest_phi, finest_phi }
 import ./merging { GroupSize }
+import ./notices { NoticeWriter }
 import ./record
-import ./report
 import ./rounding
 import ./summary
+import ./tables
 
 // Prints a laser sizer's file as CSV, with a row for each sample and a column for each bin, in
 // hundredths of a percent. Refused and suspect samples are listed on standard error.
@@ -58,15 +59,14 @@ fn read_header(edit input: io.Reader) -> Header fails Failure {
 }
 
 // Prints a record as a refusal, or as a row after any warning, and returns whether it was accepted.
-// `row` is a buffer that's reused. If a refusal or a warning can't be written, it sets
-// `is_report_lost` and doesn't fail, since the table can still be finished.
+// `row` is a buffer that's reused.
 fn print_record(
   file: Header,
   bytes: [u8],
   offset: Int,
   columns: Columns,
   edit row: List<u8>,
-  edit is_report_lost: Bool,
+  edit writer: NoticeWriter,
   print: fn([u8]) fails io.Error,
 ) -> Bool fails io.Error {
   require bytes.size == record.size(file.bin_count)
@@ -79,7 +79,7 @@ fn print_record(
       rounding.is_rounding(
         hundredths,
         merging.merged(record.weights_in(bytes, file.bin_count), group_size),
-      ) and row == report.row_text(bytes.load_le32(0), hundredths)
+      ) and row == tables.row_text(bytes.load_le32(0), hundredths)
     }
   }
 
@@ -87,28 +87,28 @@ fn print_record(
     any summary.summarize(given, weights) returned figures {
       given == file
         and weights == record.weights_in(bytes, file.bin_count)
-        and row == report.summary_row(bytes.load_le32(0), figures).bytes
+        and row == tables.summary_row(bytes.load_le32(0), figures).bytes
     }
   }
 
   // A suspect record's row isn't even made until its warning is out, or is known to be lost.
   spec is_safe_to_show = not record.is_suspect(bytes, file.bin_count)
-  claim before report.add_row(_, _, _) { is_safe_to_show or Stderr.write called }
-  claim before report.summary_row(_, _) { is_safe_to_show or Stderr.write called }
+  claim before tables.add_row(_, _, _) { is_safe_to_show or Stderr.write called }
+  claim before tables.summary_row(_, _) { is_safe_to_show or Stderr.write called }
 
   // A refused record gets no row.
-  claim before report.add_row(_, _, _) { record.is_acceptable(bytes, file.bin_count) }
-  claim before report.summary_row(_, _) { record.is_acceptable(bytes, file.bin_count) }
+  claim before tables.add_row(_, _, _) { record.is_acceptable(bytes, file.bin_count) }
+  claim before tables.summary_row(_, _) { record.is_acceptable(bytes, file.bin_count) }
 
-  // A refused or suspect record gets one report, which has its number, its offset and the reason.
+  // A refused or suspect record gets one notice, which has its number, its offset and the reason.
   claim if succeeds {
     Stderr.write.calls.size == Int(not result or record.is_suspect(bytes, file.bin_count))
   }
 
-  claim is_report_lost == (old is_report_lost or Stderr.write returned :failed(_))
+  claim writer.has_lost_any == (old writer.has_lost_any or Stderr.write returned :failed(_))
   claim before Stderr.write(line) {
     if record.is_acceptable(bytes, file.bin_count) {
-      any report.warning_line(sample, at, total_weight) returned warning {
+      any notices.warning_line(sample, at, total_weight) returned warning {
         record.is_suspect(bytes, file.bin_count)
           and (sample, at) == (bytes.load_le32(0), offset)
           and total_weight == record.weights_in(bytes, file.bin_count).sum()
@@ -117,29 +117,25 @@ fn print_record(
     } else {
       any record.decode(_, _) failed refusal {
         record.is_reason(refusal, bytes, file.bin_count)
-          and line == report.refusal_line(file, bytes.load_le32(0), offset, refusal).bytes
+          and line == notices.refusal_line(file, bytes.load_le32(0), offset, refusal).bytes
       }
     }
   }
 
   number = record.sample_number(bytes)
   weights = record.decode(bytes, file.bin_count) catch refusal {
-    line = report.refusal_line(file, number, offset, refusal)
-    if Stderr.write(line) is :failed(_) { is_report_lost = true }
+    writer.write(notices.refusal_line(file, number, offset, refusal))
     return false
   }
 
   total = weights.sum()
-  if not record.is_near_one(total) {
-    line = report.warning_line(number, offset, total)
-    if Stderr.write(line) is :failed(_) { is_report_lost = true }
-  }
+  if not record.is_near_one(total) { writer.write(notices.warning_line(number, offset, total)) }
 
   row.clear()
   match columns {
     :bins(group_size) =>
-      report.add_row(edit row, number, merging.to_hundredths(weights, group_size))
-    :summary => row.extend(report.summary_row(number, summary.summarize(file, weights)))
+      tables.add_row(edit row, number, merging.to_hundredths(weights, group_size))
+    :summary => row.extend(tables.summary_row(number, summary.summarize(file, weights)))
   }
 
   print(row)
@@ -153,7 +149,7 @@ fn print_records(
   edit input: io.Reader,
   file: Header,
   columns: Columns,
-  edit is_report_lost: Bool,
+  edit writer: NoticeWriter,
   print: fn([u8]) fails io.Error,
 ) -> Bool fails Failure | io.Error {
   proved require input.position() == 16 and input.end == system.no_limit
@@ -177,7 +173,7 @@ fn print_records(
   }
 
   claim if succeeds { result == (print_record never returned false) }
-  claim is_report_lost == (old is_report_lost or Stderr.write returned :failed(_))
+  claim writer.has_lost_any == (old writer.has_lost_any or Stderr.write returned :failed(_))
 
   // It only stops early if `fill` or `print_record` fails, or the input really is too short.
   claim if fails io.Error(_) { print_record failed _ }
@@ -198,7 +194,7 @@ fn print_records(
 
     // Both flags reflect just the records so far.
     invariant all_accepted == (print_record never returned false)
-    invariant is_report_lost == (old is_report_lost or Stderr.write returned :failed(_))
+    invariant writer.has_lost_any == (old writer.has_lost_any or Stderr.write returned :failed(_))
 
     offset = input.position()
     available = fill(edit input, size)
@@ -210,7 +206,7 @@ fn print_records(
     }
 
     bytes = input.buffered()[..size]
-    if not print_record(file, bytes, offset, columns, edit row, edit is_report_lost, print) {
+    if not print_record(file, bytes, offset, columns, edit row, edit writer, print) {
       all_accepted = false
     }
 
@@ -251,7 +247,7 @@ fn print_table(edit input: io.Reader, options: Options) -> Bool fails Failure {
     }
   }
 
-  // A run whose report on standard error is incomplete always says that it lost output.
+  // A run that loses a notice always says that it lost output.
   claim Stderr.write never returned :failed(_) or fails :lost_output(_)
   claim never fails :changed
 
@@ -261,21 +257,15 @@ fn print_table(edit input: io.Reader, options: Options) -> Bool fails Failure {
   }
 
   columns: Columns = if options.summary { :summary } else { :bins(options.merge.last() else 1) }
-  var all_accepted = true, is_report_lost = false, input_failure: Failure? = none
+  var all_accepted = true, writer = NoticeWriter {}, input_failure: Failure? = none
   io.with_stdout(print => {
     match columns {
-      :bins(group_size) => print(report.heading(file, group_size))
-      :summary => print(report.summary_heading)
+      :bins(group_size) => print(tables.heading(file, group_size))
+      :summary => print(tables.summary_heading)
     }
 
     // If this closure failed, `with_stdout` wouldn't say whether the rows so far were written.
-    all_accepted = print_records(
-      edit input,
-      file,
-      columns,
-      edit is_report_lost,
-      print,
-    ) catch Failure(e) {
+    all_accepted = print_records(edit input, file, columns, edit writer, print) catch Failure(e) {
       input_failure = e
       false
     }
@@ -283,7 +273,7 @@ fn print_table(edit input: io.Reader, options: Options) -> Bool fails Failure {
     fail :lost_output("the table is incomplete: {e}")
   }
 
-  if is_report_lost {
+  if writer.has_lost_any {
     fail :lost_output("the list of refused and suspect samples is incomplete")
   }
 
@@ -360,14 +350,14 @@ fn run(options: Options) -> Bool fails Failure {
   all_accepted
 }
 
-fn report_error(exit_code: u8, message: Str) -> u8 {
+fn print_error(exit_code: u8, message: Str) -> u8 {
   io.report(exit_code, "laser-sizer: {system.unquoted_line(message)}")
 }
 
-fn report_usage(e: cli.Error) -> u8 {
+fn print_usage_error(e: cli.Error) -> u8 {
   // In `--merge FILE`, the file is taken for N, so cli would only say that there's no file.
   if e.reason is :too_few and Env.args().any(argument => argument.starts_with("--merge")) {
-    return report_error(2, "expected both --merge N and FILE (see --help)")
+    return print_error(2, "expected both --merge N and FILE (see --help)")
   }
 
   cli.report(e)
@@ -381,17 +371,17 @@ fn main() -> u8 {
 
   claim (result == 3) == (run failed :lost_output(_))
 
-  options = cli.read<Options>("laser-sizer") catch e { return report_usage(e) }
+  options = cli.read<Options>("laser-sizer") catch e { return print_usage_error(e) }
   all_accepted = run(options) catch failure {
     return match failure {
-      :bad_input(message) => report_error(2, message)
+      :bad_input(message) => print_error(2, message)
       :wrong_length(message) => {
-        _ = report_error(2, message)
-        report_error(2, "the damage could be anywhere in the file, so any row may be wrong")
+        _ = print_error(2, message)
+        print_error(2, "the damage could be anywhere in the file, so any row may be wrong")
       }
       :changed =>
-        report_error(2, "the file changed while it was being read, so any row may be wrong")
-      :lost_output(message) => report_error(3, message)
+        print_error(2, "the file changed while it was being read, so any row may be wrong")
+      :lost_output(message) => print_error(3, message)
     }
   }
 

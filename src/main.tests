@@ -93,7 +93,7 @@ type LongFileOffset = Int where 0 <= it < 16 + 10 * long_count
 test "a cut at any byte is reported, even after the file is opened" (cut_at: LongFileOffset)
     with Fs, Disk, FileInfo, FileControl = FakeDisk.new() {
   io.save("in", long_file([third, third, third]))
-  var input = io.reader("in"), is_report_lost = false, table = List<u8>()
+  var input = io.reader("in"), writer = NoticeWriter {}, table = List<u8>()
   file = read_header(edit input)
   io.open_to_write("in").resize(cut_at)
 
@@ -102,7 +102,7 @@ test "a cut at any byte is reported, even after the file is opened" (cut_at: Lon
     edit input,
     file,
     :bins(1),
-    edit is_report_lost,
+    edit writer,
     row => table.extend(row),
   ) catch Failure.wrong_length(reason) {
     message = reason

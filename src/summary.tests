@@ -1,11 +1,11 @@
 import ./instrument
-import ./report
+import ./tables
 
 const half = 1 << 23
 
 fn row(first_edge: Int, bin_width: Int, weights: [Weight]) -> Text {
   file = instrument.bins(first_edge, bin_width, weights.size)
-  report.summary_row(1, summarize(file, weights))
+  tables.summary_row(1, summarize(file, weights))
 }
 
 test "equal bins of gravel and sand have their median on the boundary between them" {

@@ -1,9 +1,6 @@
-// Writes the tables, which are CSV with no cell that needs quotes, and the refusals and warnings.
-import ./fractions { unit_weight }
+// Writes the tables, which are CSV with no cell that needs quotes.
 import ./header { Header }
 import ./merging { GroupSize }
-import ./ratio { Ratio }
-import ./record { Refusal }
 import ./rounding { whole }
 import ./summary { Summary }
 
@@ -85,19 +82,4 @@ pub fn summary_row(sample_number: u32, summary: Summary) -> Text {
   line.add(",{summary.mean().three_decimals()},{summary.sorting().three_decimals()}")
   line.add(",{summary.skewness().three_decimals()},{summary.kurtosis().three_decimals()}\n")
   line
-}
-
-// `offset` is where the sample's record begins in the file.
-pub fn refusal_line(file: Header, sample_number: u32, offset: Int, refusal: Refusal) -> Text {
-  reason = match refusal {
-    :bad_fraction(bin, flaw) => "the fraction for {file.bin_name(bin)} is {flaw.description}"
-    :all_zero => "all of its fractions are zero"
-  }
-
-  "refused sample {sample_number} at byte {offset}: {reason}\n"
-}
-
-pub fn warning_line(sample_number: u32, offset: Int, total_weight: Int) -> Text {
-  total = Ratio(total_weight, unit_weight).three_decimals()
-  "suspect sample {sample_number} at byte {offset}: its fractions add up to {total}, not 1\n"
 }
