@@ -7,9 +7,11 @@ must not panic
 import cli
 import io
 import system
+import ./failure { Failure }
 import ./header { Header, coarsest_phi, finest_phi }
 import ./merging { GroupSize }
 import ./notices { NoticeWriter }
+import ./reading { offset_of }
 import ./record
 import ./rounding
 import ./summary
@@ -28,35 +30,6 @@ Options is cli.Cli { file as "FILE", merge as "--merge N" }
 
 // What the table shows of each sample.
 type Columns = bins(GroupSize) | summary
-
-// Why a run failed. A Text is the message for the user.
-type Failure =
-  | bad_input(Text)
-  | wrong_length(Text)  // The header is valid, but the input is shorter or longer than it says.
-  | changed
-  | lost_output(Text)
-
-// Buffers at least `size` bytes unless the input ends first, and returns how many it has.
-fn fill(edit input: io.Reader, size: Size) -> Int fails Failure {
-  claim if fails { io.Reader.fill failed _ }
-
-  input.fill(size) catch e {
-    // A Reader reports a file that has become shorter as busy, just as it does one that's in use.
-    if e.reason is :busy {
-      fail :wrong_length("the file was cut short while it was being read, or is busy")
-    }
-
-    fail :bad_input("{e}")
-  }
-}
-
-fn read_header(edit input: io.Reader) -> Header fails Failure {
-  // There's no length to be wrong until there's a header.
-  _ = fill(edit input, header.size) catch :wrong_length(message) { fail :bad_input(message) }
-  file = header.parse(input.buffered()) catch problem { fail :bad_input(problem.message) }
-  input.skip(header.size)
-  file
-}
 
 // Prints a record as a refusal, or as a row after any warning, and returns whether it was accepted.
 // `row` is a buffer that's reused.
@@ -142,8 +115,6 @@ fn print_record(
   true
 }
 
-spec fn offset_of(file: Header, index: Int) -> Int { 16 + index * (4 + 2 * file.bin_count) }
-
 // Prints each record as a row or a refusal, and returns whether all were accepted.
 fn print_records(
   edit input: io.Reader,
@@ -175,9 +146,9 @@ fn print_records(
   claim if succeeds { result == (print_record never returned false) }
   claim writer.has_lost_any == (old writer.has_lost_any or Stderr.write returned :failed(_))
 
-  // It only stops early if `fill` or `print_record` fails, or the input really is too short.
+  // It only stops early if a read or `print_record` fails, or the input really is too short.
   claim if fails io.Error(_) { print_record failed _ }
-  claim if fails Failure and fill never failed {
+  claim if fails Failure and reading.fill_after_header never failed {
     every contents: List<u8> {
       if io.holds(old input.name, contents) { contents.size < offset_of(file, file.record_count) }
     }
@@ -197,14 +168,7 @@ fn print_records(
     invariant writer.has_lost_any == (old writer.has_lost_any or Stderr.write returned :failed(_))
 
     offset = input.position()
-    available = fill(edit input, size)
-    if available < size {
-      fail Failure.wrong_length(
-        "the file is cut short: record {index + 1} of {file.record_count}, at byte {offset}, "
-          + "has {available} of its {size} bytes"
-      )
-    }
-
+    reading.buffer_record(edit input, file, index)
     bytes = input.buffered()[..size]
     if not print_record(file, bytes, offset, columns, edit row, edit writer, print) {
       all_accepted = false
@@ -251,7 +215,7 @@ fn print_table(edit input: io.Reader, options: Options) -> Bool fails Failure {
   claim Stderr.write never returned :failed(_) or fails :lost_output(_)
   claim never fails :changed
 
-  file = read_header(edit input)
+  file = reading.read_header(edit input)
   if options.summary and not file.can_be_summarized() {
     fail :bad_input("--summary needs bins within phi {coarsest_phi} to {finest_phi}")
   }
@@ -285,10 +249,7 @@ fn print_table(edit input: io.Reader, options: Options) -> Bool fails Failure {
     given.name == input.name and by_header == file
   }
 
-  if fill(edit input, 1) > 0 {
-    fail :wrong_length("there's more data after the last record, at byte {input.position()}")
-  }
-
+  reading.check_nothing_follows(edit input)
   all_accepted
 }
 

@@ -94,7 +94,7 @@ test "a cut at any byte is reported, even after the file is opened" (cut_at: Lon
     with Fs, Disk, FileInfo, FileControl = FakeDisk.new() {
   io.save("in", long_file([third, third, third]))
   var input = io.reader("in"), writer = NoticeWriter {}, table = List<u8>()
-  file = read_header(edit input)
+  file = reading.read_header(edit input)
   io.open_to_write("in").resize(cut_at)
 
   var message = ""
