@@ -57,10 +57,10 @@ fn print_record(
   }
 
   claim if succeeds and result and columns is :summary {
-    any summary.summarize(given, weights) returned figures {
+    any summary.summarize(given, sample) returned figures {
       given == file
-        and weights == record.weights_in(bytes, file.bin_count)
-        and row == tables.summary_row(bytes.load_le32(0), figures).bytes
+        and record.is_read_from(sample, bytes, file.bin_count)
+        and row == tables.summary_row(sample, figures).bytes
     }
   }
 
@@ -81,10 +81,10 @@ fn print_record(
   claim writer.has_lost_any == (old writer.has_lost_any or Stderr.write returned :failed(_))
   claim before Stderr.write(line) {
     if record.is_acceptable(bytes, file.bin_count) {
-      any notices.warning_line(sample, at, total_weight) returned warning {
+      any notices.warning_line(sample, at) returned warning {
         record.is_suspect(bytes, file.bin_count)
-          and (sample, at) == (bytes.load_le32(0), offset)
-          and total_weight == record.weights_in(bytes, file.bin_count).sum()
+          and record.is_read_from(sample, bytes, file.bin_count)
+          and at == offset
           and line == warning.bytes
       }
     } else {
@@ -95,20 +95,18 @@ fn print_record(
     }
   }
 
-  number = record.sample_number(bytes)
-  weights = record.decode(bytes, file.bin_count) catch refusal {
-    writer.write(notices.refusal_line(file, number, offset, refusal))
+  sample = record.decode(bytes, file.bin_count) catch refusal {
+    writer.write(notices.refusal_line(file, record.sample_number(bytes), offset, refusal))
     return false
   }
 
-  total = weights.sum()
-  if not record.is_near_one(total) { writer.write(notices.warning_line(number, offset, total)) }
+  if not sample.has_total_near_one() { writer.write(notices.warning_line(sample, offset)) }
 
   row.clear()
   match columns {
     :bins(group_size) =>
-      tables.add_row(edit row, number, merging.to_hundredths(weights, group_size))
-    :summary => row.extend(tables.summary_row(number, summary.summarize(file, weights)))
+      tables.add_row(edit row, sample.number, merging.to_hundredths(sample.weights, group_size))
+    :summary => row.extend(tables.summary_row(sample, summary.summarize(file, sample)))
   }
 
   print(row)

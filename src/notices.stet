@@ -1,8 +1,7 @@
 // A notice is a line on standard error about one sample. It's either a refusal or a warning.
-import ./fractions { unit_weight }
 import ./header { Header }
-import ./ratio { Ratio }
 import ./record { Refusal }
+import ./samples { Sample }
 
 // Writes a run's notices. If one is lost, it remembers that and doesn't fail, since the table can
 // still be finished.
@@ -27,7 +26,7 @@ pub fn refusal_line(
   "refused sample {sample_number} at byte {offset}: {reason}\n"
 }
 
-pub fn warning_line(sample_number: u32, offset: Int, total_weight: Int) -> Text {
-  total = ratio.Ratio(total_weight, fractions.unit_weight).three_decimals()
-  "suspect sample {sample_number} at byte {offset}: its fractions add up to {total}, not 1\n"
+pub fn warning_line(sample: Sample, offset: Int) -> Text {
+  total = sample.total_text()
+  "suspect sample {sample.number} at byte {offset}: its fractions add up to {total}, not 1\n"
 }

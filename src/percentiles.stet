@@ -2,7 +2,7 @@
 part proofs/percentiles
 
 import ./header { Header, one_phi }
-import ./rounding { Weight }
+import ./samples { Sample }
 
 pub type Percent = Int where 0 < it < 100
 
@@ -61,19 +61,21 @@ spec fn first_filled_edge(edge: Int, width: Int, weights: [Int]) -> Int {
 
 // Returns the phi at which `percent` of the sample is coarser. If that's so all across a run of
 // empty bins, it's the middle of the run.
-pub fn find(file: Header, weights: [Weight], total: Int, percent: Percent) -> ExactPhi {
-  proved require file.can_be_summarized() and weights.size == file.bin_count
-  proved require total == weights.sum() and total > 0
-  claim is_percentile(result, file, weights, percent)
+pub fn find(file: Header, sample: Sample, percent: Percent) -> ExactPhi {
+  proved require file.can_be_summarized() and sample.weights.size == file.bin_count
+  claim is_percentile(result, file, sample.weights, percent)
   claim (result.numerator, result.denominator)
-    == terms(file.first_edge, file.bin_width, weights, percent * total)
-  claim every from in 0..weights.size {
-    every to in 0..weights.size {
-      if is_run_at(weights, from, to, percent) {
+    == terms(file.first_edge, file.bin_width, sample.weights, percent * sample.total_weight)
+  claim every from in 0..sample.weights.size {
+    every to in 0..sample.weights.size {
+      if is_run_at(sample.weights, from, to, percent) {
         20_000 * result.numerator == (file.edge_at(from) + file.edge_at(to)) * result.denominator
       }
     }
   }
+
+  weights = sample.weights
+  total = sample.total_weight
 
   // Amounts are in hundredths of a weight, so that any percentage of the total is a whole number.
   var bin = 0, wanted = percent * total

@@ -1,9 +1,9 @@
 import ./instrument
-import ./rounding { heaviest }
+import ./rounding { Weight, heaviest }
 
 // The bins are one phi wide, from -1 phi.
 fn percentile(weights: [Weight], percent: Percent) -> ExactPhi {
-  find(instrument.bins(-10_000, 10_000, weights.size), weights, weights.sum(), percent)
+  find(instrument.bins(-10_000, 10_000, weights.size), Sample(1, weights), percent)
 }
 
 fn ExactPhi.equals(self, numerator: Int, denominator: Int) -> Bool {
@@ -30,7 +30,7 @@ test "the least sediment takes a percentile to one side of the empty bins" {
 test "the most bins, with the heaviest weights" {
   weights = List.filled(65_535, Weight(heaviest))
   file = instrument.bins(-65_535, 4, 65_535)
-  expect find(file, weights, weights.sum(), 95).equals(280 * 65_535, 1_000_000)
+  expect find(file, Sample(1, weights), 95).equals(280 * 65_535, 1_000_000)
 }
 
 fn size_at(numerator: i128, denominator: i128) -> Text {

@@ -2,8 +2,9 @@
 //
 //   u32       the sample's number
 //   the rest  a 16-bit float for each bin, which is its volume fraction
-import ./fractions { Flaw, flaw_of, steps_of, unit_weight }
+import ./fractions { Flaw, flaw_of, steps_of }
 import ./rounding { Weight }
+import ./samples { Sample }
 
 const number_size = 4
 
@@ -17,18 +18,14 @@ pub fn sample_number(record: [u8]) -> u32 {
   record.load_le32(0)
 }
 
-// Returns each bin's exact fraction, in steps of 2^-24. If several fractions are bad, the refusal
-// names the first.
-pub fn decode(record: [u8], bin_count: u16) -> List<Weight> fails Refusal {
+// If several fractions are bad, the refusal names the first.
+pub fn decode(record: [u8], bin_count: u16) -> Sample fails Refusal {
   require record.size == size(bin_count)
 
   // A record is accepted exactly when none of its fractions has a flaw, and one is above zero.
   claim succeeds == is_acceptable(record, bin_count)
-  claim if succeeds { result == weights_in(record, bin_count) }
-  claim if succeeds {
-    result.size == bin_count and result.any(weight => weight > 0)
-  }
-
+  claim if succeeds { is_read_from(result, record, bin_count) }
+  claim if succeeds { result.weights.size == bin_count }
   claim if fails refusal { is_reason(refusal, record, bin_count) }
 
   var weights = List.filled(bin_count, Weight(0))
@@ -38,12 +35,7 @@ pub fn decode(record: [u8], bin_count: u16) -> List<Weight> fails Refusal {
   }
 
   if weights.all(weight => weight == 0) { fail :all_zero }
-  weights
-}
-
-// Whether a record's total weight is within 5% of 1. If it isn't, the record is probably damaged.
-pub fn is_near_one(total_weight: Int) -> Bool {
-  19 * unit_weight <= 20 * i128(total_weight) <= 21 * unit_weight
+  Sample(sample_number(record), weights)
 }
 
 // The bit pattern of a bin's fraction.
@@ -51,6 +43,13 @@ spec fn bits_in(record: [u8], bin: Int) -> u16 { record.le16(4 + 2 * bin) else 0
 
 pub spec fn weights_in(record: [u8], bin_count: Int) -> [Int] {
   range_list(0, bin_count).map(bin => steps_of(bits_in(record, bin)))
+}
+
+// The sample's number, weights and total are the record's own.
+pub spec fn is_read_from(sample: Sample, record: [u8], bin_count: Int) -> Bool {
+  record.le32(0) == sample.number
+    and sample.weights == weights_in(record, bin_count)
+    and sample.total_weight == weights_in(record, bin_count).sum()
 }
 
 pub spec fn is_acceptable(record: [u8], bin_count: Int) -> Bool {

@@ -1,14 +1,14 @@
 import ./instrument { infinity, largest, nan, smallest }
 
 fn decode_fractions(fractions: [F64]) -> List<Int> fails Refusal {
-  rounding.to_hundredths(decode(instrument.record(1, fractions), u16(fractions.size)))
+  rounding.to_hundredths(decode(instrument.record(1, fractions), u16(fractions.size)).weights)
 }
 
 test "a record, worked by hand" {
   bytes: [u8; 10] = [2, 1, 0, 0, 0x00, 0x34, 0x00, 0x38, 0x00, 0x34]
   expect sample_number(bytes) == 258
-  expect decode(bytes, 3) == [1 << 22, 1 << 23, 1 << 22]
-  expect rounding.to_hundredths(decode(bytes, 3)) == [2500, 5000, 2500]
+  expect decode(bytes, 3).weights == [1 << 22, 1 << 23, 1 << 22]
+  expect rounding.to_hundredths(decode(bytes, 3).weights) == [2500, 5000, 2500]
 }
 
 test "fractions are scaled by their own total" {

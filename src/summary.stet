@@ -1,14 +1,12 @@
-// Sums a sample up as its total, its classes, three sizes, and Folk and Ward's statistics.
+// Sums a sample up as its classes, three sizes, and Folk and Ward's statistics.
 import ./classes
-import ./fractions { unit_weight }
 import ./header { Header }
 import ./percentiles { ExactPhi, Percent }
 import ./ratio { Ratio }
-import ./rounding { Weight }
+import ./samples { Sample }
 
-// All that a sample's row is made from. Only the classes are rounded.
+// All that a sample's row is made from, besides its number and total. Only the classes are rounded.
 pub type Summary {
-  total_weight: Int,
   pub readonly classes: List<Int>,  // gravel, sand, silt and clay, in hundredths of a percent
   p5: ExactPhi,
   p10: ExactPhi,
@@ -26,44 +24,38 @@ pub type Summary {
   // No statistic divides by zero.
   claim @p5.is_below(@p95) and @p16.is_below(@p84) and @p25.is_below(@p75)
 
-pub fn summarize(file: Header, weights: [Weight]) -> Summary {
-  proved require file.can_be_summarized() and weights.size == file.bin_count
-  proved require weights.any(weight => weight > 0)
-  claim result.total_weight == weights.sum()
+pub fn summarize(file: Header, sample: Sample) -> Summary {
+  proved require file.can_be_summarized() and sample.weights.size == file.bin_count
 
-  // Each other part is just what these calls give, whose own claims say the rest.
-  claim result.classes == classes.to_hundredths(file, weights)
-  claim result.p5 == percentiles.find(file, weights, weights.sum(), 5)
-  claim result.p10 == percentiles.find(file, weights, weights.sum(), 10)
-  claim result.p16 == percentiles.find(file, weights, weights.sum(), 16)
-  claim result.p25 == percentiles.find(file, weights, weights.sum(), 25)
-  claim result.p50 == percentiles.find(file, weights, weights.sum(), 50)
-  claim result.p75 == percentiles.find(file, weights, weights.sum(), 75)
-  claim result.p84 == percentiles.find(file, weights, weights.sum(), 84)
-  claim result.p90 == percentiles.find(file, weights, weights.sum(), 90)
-  claim result.p95 == percentiles.find(file, weights, weights.sum(), 95)
+  // Each part is just what these calls give, whose own claims say the rest.
+  claim result.classes == classes.to_hundredths(file, sample.weights)
+  claim result.p5 == percentiles.find(file, sample, 5)
+  claim result.p10 == percentiles.find(file, sample, 10)
+  claim result.p16 == percentiles.find(file, sample, 16)
+  claim result.p25 == percentiles.find(file, sample, 25)
+  claim result.p50 == percentiles.find(file, sample, 50)
+  claim result.p75 == percentiles.find(file, sample, 75)
+  claim result.p84 == percentiles.find(file, sample, 84)
+  claim result.p90 == percentiles.find(file, sample, 90)
+  claim result.p95 == percentiles.find(file, sample, 95)
 
-  var total = 0
-  for weight in weights { total += weight }
-
-  p5 = percentiles.find(file, weights, total, 5)
-  p10 = percentiles.find(file, weights, total, 10)
-  p16 = percentiles.find(file, weights, total, 16)
-  p25 = percentiles.find(file, weights, total, 25)
-  p50 = percentiles.find(file, weights, total, 50)
-  p75 = percentiles.find(file, weights, total, 75)
-  p84 = percentiles.find(file, weights, total, 84)
-  p90 = percentiles.find(file, weights, total, 90)
-  p95 = percentiles.find(file, weights, total, 95)
-  proof percentiles.are_in_order(file, weights, p10, 10, p50, 50)
-  proof percentiles.are_in_order(file, weights, p50, 50, p90, 90)
-  proof percentiles.are_in_order(file, weights, p5, 5, p95, 95)
-  proof percentiles.are_in_order(file, weights, p16, 16, p84, 84)
-  proof percentiles.are_in_order(file, weights, p25, 25, p75, 75)
+  p5 = percentiles.find(file, sample, 5)
+  p10 = percentiles.find(file, sample, 10)
+  p16 = percentiles.find(file, sample, 16)
+  p25 = percentiles.find(file, sample, 25)
+  p50 = percentiles.find(file, sample, 50)
+  p75 = percentiles.find(file, sample, 75)
+  p84 = percentiles.find(file, sample, 84)
+  p90 = percentiles.find(file, sample, 90)
+  p95 = percentiles.find(file, sample, 95)
+  proof percentiles.are_in_order(file, sample.weights, p10, 10, p50, 50)
+  proof percentiles.are_in_order(file, sample.weights, p50, 50, p90, 90)
+  proof percentiles.are_in_order(file, sample.weights, p5, 5, p95, 95)
+  proof percentiles.are_in_order(file, sample.weights, p16, 16, p84, 84)
+  proof percentiles.are_in_order(file, sample.weights, p25, 25, p75, 75)
 
   Summary {
-    total_weight: total,
-    classes: classes.to_hundredths(file, weights),
+    classes: classes.to_hundredths(file, sample.weights),
     p5,
     p10,
     p16,
@@ -75,8 +67,6 @@ pub fn summarize(file: Header, weights: [Weight]) -> Summary {
     p95,
   }
 }
-
-pub fn Summary.total(self) -> Ratio { Ratio(@total_weight, unit_weight) }
 
 // D10, D50 and D90, in micrometres. A size says how much is finer, and a percentile how much is
 // coarser.
@@ -118,22 +108,22 @@ fn to_ratio(phi: ExactPhi) -> Ratio { Ratio(phi.numerator, phi.denominator) }
 // An empty bin at either end changes nothing, and so nor does any number of them.
 pub proof fn empty_ends_change_nothing(
   file: Header,
-  weights: [Weight],
+  sample: Sample,
   wider: Header,
-  padded: [Weight],
+  padded: Sample,
 ) {
   require file.can_be_summarized() and wider.can_be_summarized()
-  require weights.size == file.bin_count and weights.any(weight => weight > 0)
-  require file.is_widened(weights, wider, padded)
-  claim summarize(wider, padded) == summarize(file, weights)
+  require sample.weights.size == file.bin_count
+  require file.is_widened(sample.weights, wider, padded.weights)
+  claim padded.total_weight == sample.total_weight
+  claim summarize(wider, padded) == summarize(file, sample)
 
-  total = weights.sum()
-  prove padded.sum() == total and total > 0
-  classes.ignore_empty_ends(file, weights, wider, padded)
+  total = sample.total_weight
+  prove padded.total_weight == total and total > 0
+  classes.ignore_empty_ends(file, sample.weights, wider, padded.weights)
   prove every percent: Percent {
-    percentiles.find(wider, padded, total, percent)
-      == percentiles.find(file, weights, total, percent)
+    percentiles.find(wider, padded, percent) == percentiles.find(file, sample, percent)
   } by {
-    percentiles.ignore_empty_ends(file.first_edge, file.bin_width, weights, percent * total)
+    percentiles.ignore_empty_ends(file.first_edge, file.bin_width, sample.weights, percent * total)
   }
 }

@@ -1,11 +1,15 @@
 import ./instrument
+import ./rounding { Weight }
 import ./tables
 
 const half = 1 << 23
 
+fn summary_of(first_edge: Int, bin_width: Int, weights: [Weight]) -> Summary {
+  summarize(instrument.bins(first_edge, bin_width, weights.size), Sample(1, weights))
+}
+
 fn row(first_edge: Int, bin_width: Int, weights: [Weight]) -> Text {
-  file = instrument.bins(first_edge, bin_width, weights.size)
-  tables.summary_row(1, summarize(file, weights))
+  tables.summary_row(Sample(1, weights), summary_of(first_edge, bin_width, weights))
 }
 
 test "equal bins of gravel and sand have their median on the boundary between them" {
@@ -14,7 +18,7 @@ test "equal bins of gravel and sand have their median on the boundary between th
 }
 
 fn mean(first_edge: Int, bin_width: Int, weights: [Weight]) -> Text {
-  summarize(instrument.bins(first_edge, bin_width, weights.size), weights).mean().three_decimals()
+  summary_of(first_edge, bin_width, weights).mean().three_decimals()
 }
 
 test "a statistic that's exactly at a half goes away from zero" {
@@ -61,14 +65,14 @@ test "empty bins at either end change nothing" (
 test "the sizes are in order" (bins: Bins, first_edge: FirstEdge, width: Width) {
   weights = weights_of(bins)
   if weights.sum() == 0 { return }
-  sizes = summarize(instrument.bins(first_edge, width, weights.size), weights).sizes()
+  sizes = summary_of(first_edge, width, weights).sizes()
   expect sizes[0] < sizes[1] < sizes[2]
 }
 
 // The sizes are closest when the whole sample is in one bin of the least width.
 test "the sizes are in order for the narrowest bin, wherever it is" {
   for edge in -120_000..200_000 {
-    sizes = summarize(instrument.bins(edge, 1, 1), [1]).sizes()
+    sizes = summary_of(edge, 1, [1]).sizes()
     expect sizes[0] < sizes[1] < sizes[2]
   }
 }

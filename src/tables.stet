@@ -2,6 +2,7 @@
 import ./header { Header }
 import ./merging { GroupSize }
 import ./rounding { whole }
+import ./samples { Sample }
 import ./summary { Summary }
 
 pub fn heading(file: Header, group_size: GroupSize) -> Text {
@@ -75,8 +76,8 @@ pub fn add_row(edit output: List<u8>, sample_number: u32, hundredths: [Int]) {
 pub const summary_heading = "sample,total,gravel,sand,silt,clay,D10 um,D50 um,D90 um,"
   + "mean phi,sorting phi,skewness,kurtosis\n"
 
-pub fn summary_row(sample_number: u32, summary: Summary) -> Text {
-  var line = "{sample_number},{summary.total().three_decimals()}"
+pub fn summary_row(sample: Sample, summary: Summary) -> Text {
+  var line = "{sample.number},{sample.total_text()}"
   for share in summary.classes { line.add(",{share}") }
   for size in summary.sizes() { line.add(",{size.to_fixed(3)}") }
   line.add(",{summary.mean().three_decimals()},{summary.sorting().three_decimals()}")
