@@ -13,9 +13,7 @@ import ./merging { GroupSize }
 import ./notices { NoticeWriter }
 import ./reading { offset_of }
 import ./record
-import ./rounding
-import ./summary
-import ./tables
+import ./tables { Columns }
 
 // Prints a laser sizer's file as CSV, with a row for each sample and a column for each bin, in
 // hundredths of a percent. Refused and suspect samples are listed on standard error.
@@ -27,9 +25,6 @@ data Options {
 
 // `merge` is a list so that each N is checked, though only the last is used.
 Options is cli.Cli { file as "FILE", merge as "--merge N" }
-
-// What the table shows of each sample.
-type Columns = bins(GroupSize) | summary
 
 // Prints a record as a refusal, or as a row after any warning, and returns whether it was accepted.
 // `row` is a buffer that's reused.
@@ -46,69 +41,33 @@ fn print_record(
   proved require columns is :bins(_) or file.can_be_summarized()
   claim if succeeds { result == record.is_acceptable(bytes, file.bin_count) }
 
-  // An accepted record's row is made from its own bytes.
-  claim if succeeds and result and columns is :bins(group_size) {
-    any merging.to_hundredths(_, _) returned hundredths {
-      rounding.is_rounding(
-        hundredths,
-        merging.merged(record.weights_in(bytes, file.bin_count), group_size),
-      ) and row == tables.row_text(bytes.load_le32(0), hundredths)
-    }
-  }
-
-  claim if succeeds and result and columns is :summary {
-    any summary.summarize(given, sample) returned figures {
-      given == file
-        and record.is_read_from(sample, bytes, file.bin_count)
-        and row == tables.summary_row(sample, figures).bytes
-    }
-  }
-
-  // A suspect record's row isn't even made until its warning is out, or is known to be lost.
-  spec is_safe_to_show = not record.is_suspect(bytes, file.bin_count)
-  claim before tables.add_row(_, _, _) { is_safe_to_show or Stderr.write called }
-  claim before tables.summary_row(_, _) { is_safe_to_show or Stderr.write called }
-
-  // A refused record gets no row.
-  claim before tables.add_row(_, _, _) { record.is_acceptable(bytes, file.bin_count) }
-  claim before tables.summary_row(_, _) { record.is_acceptable(bytes, file.bin_count) }
-
-  // A refused or suspect record gets one notice, which has its number, its offset and the reason.
-  claim if succeeds {
-    Stderr.write.calls.size == Int(not result or record.is_suspect(bytes, file.bin_count))
+  // Its notice, if it needs one, comes from screening its own bytes just once.
+  claim never uses Stderr except [notices.screen_record]
+  claim notices.screen_record.calls.size == 1
+  claim before notices.screen_record(given, screened, at, _) {
+    given == file and screened == bytes and at == offset
   }
 
   claim writer.has_lost_any == (old writer.has_lost_any or Stderr.write returned :failed(_))
-  claim before Stderr.write(line) {
-    if record.is_acceptable(bytes, file.bin_count) {
-      any notices.warning_line(sample, at) returned warning {
-        record.is_suspect(bytes, file.bin_count)
-          and record.is_read_from(sample, bytes, file.bin_count)
-          and at == offset
-          and line == warning.bytes
-      }
-    } else {
-      any record.decode(_, _) failed refusal {
-        record.is_reason(refusal, bytes, file.bin_count)
-          and line == notices.refusal_line(file, bytes.load_le32(0), offset, refusal).bytes
-      }
-    }
+
+  // Only an accepted record gets a row, and that's made from its own bytes.
+  claim before tables.make_row(_, given, shown, sample) {
+    (given, shown) == (file, columns)
+      and record.is_acceptable(bytes, file.bin_count)
+      and record.is_read_from(sample, bytes, file.bin_count)
   }
 
-  sample = record.decode(bytes, file.bin_count) catch refusal {
-    writer.write(notices.refusal_line(file, record.sample_number(bytes), offset, refusal))
-    return false
+  claim if succeeds and result {
+    any tables.make_row(made, _, _, _) returned _ { row == made }
   }
 
-  if not sample.has_total_near_one() { writer.write(notices.warning_line(sample, offset)) }
-
-  row.clear()
-  match columns {
-    :bins(group_size) =>
-      tables.add_row(edit row, sample.number, merging.to_hundredths(sample.weights, group_size))
-    :summary => row.extend(tables.summary_row(sample, summary.summarize(file, sample)))
+  // A suspect record's row isn't even made until its warning is out, or is known to be lost.
+  claim before tables.make_row(_, _, _, _) {
+    not record.is_suspect(bytes, file.bin_count) or Stderr.write called
   }
 
+  sample = notices.screen_record(file, bytes, offset, edit writer) else return false
+  tables.make_row(edit row, file, columns, sample)
   print(row)
   true
 }
@@ -221,10 +180,7 @@ fn print_table(edit input: io.Reader, options: Options) -> Bool fails Failure {
   columns: Columns = if options.summary { :summary } else { :bins(options.merge.last() else 1) }
   var all_accepted = true, writer = NoticeWriter {}, input_failure: Failure? = none
   io.with_stdout(print => {
-    match columns {
-      :bins(group_size) => print(tables.heading(file, group_size))
-      :summary => print(tables.summary_heading)
-    }
+    print(tables.heading(file, columns))
 
     // If this closure failed, `with_stdout` wouldn't say whether the rows so far were written.
     all_accepted = print_records(edit input, file, columns, edit writer, print) catch Failure(e) {

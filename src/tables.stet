@@ -1,11 +1,46 @@
 // Writes the tables, which are CSV with no cell that needs quotes.
 import ./header { Header }
-import ./merging { GroupSize }
-import ./rounding { whole }
+import ./merging { GroupSize, merged }
+import ./rounding { is_rounding, whole }
 import ./samples { Sample }
 import ./summary { Summary }
 
-pub fn heading(file: Header, group_size: GroupSize) -> Text {
+// What the table shows of each sample.
+pub type Columns = bins(GroupSize) | summary
+
+pub fn heading(file: Header, columns: Columns) -> Text {
+  match columns {
+    :bins(group_size) => bin_heading(file, group_size)
+    :summary => summary_heading
+  }
+}
+
+// Puts the sample's row in `row`, which is a buffer that's reused.
+pub fn make_row(edit row: List<u8>, file: Header, columns: Columns, sample: Sample) {
+  proved require sample.weights.size == file.bin_count
+  proved require columns is :bins(_) or file.can_be_summarized()
+  claim if columns is :bins(group_size) {
+    any merging.to_hundredths(_, _) returned hundredths {
+      is_rounding(hundredths, merged(sample.weights, group_size))
+        and row == bin_row_text(sample.number, hundredths)
+    }
+  }
+
+  claim if columns is :summary {
+    any summary.summarize(given, summarized) returned figures {
+      given == file and summarized == sample and row == summary_row(sample, figures).bytes
+    }
+  }
+
+  row.clear()
+  match columns {
+    :bins(group_size) =>
+      add_bin_row(edit row, sample.number, merging.to_hundredths(sample.weights, group_size))
+    :summary => row.extend(summary_row(sample, summary.summarize(file, sample)))
+  }
+}
+
+fn bin_heading(file: Header, group_size: GroupSize) -> Text {
   var line = "sample"
   for first in 0..Int(file.bin_count) by group_size {
     last = min(first + group_size, file.bin_count) - 1
@@ -16,7 +51,7 @@ pub fn heading(file: Header, group_size: GroupSize) -> Text {
 }
 
 // A row is the sample's number and then each share, in decimal, with commas between them.
-pub spec fn row_text(sample_number: u32, hundredths: [Int]) -> [u8] {
+spec fn bin_row_text(sample_number: u32, hundredths: [Int]) -> [u8] {
   signed_decimal(sample_number) + cells_text(hundredths) + ['\n']
 }
 
@@ -46,9 +81,9 @@ fn Cell.of(share: Int) -> Cell {
   Cell { text: text.pad_end(padded_size).bytes.load_le64(0), size: u8(text.size) }
 }
 
-pub fn add_row(edit output: List<u8>, sample_number: u32, hundredths: [Int]) {
+fn add_bin_row(edit output: List<u8>, sample_number: u32, hundredths: [Int]) {
   proved require every share in hundredths { 0 <= share <= whole }
-  claim output == old output + row_text(sample_number, hundredths)
+  claim output == old output + bin_row_text(sample_number, hundredths)
 
   output.extend_number(sample_number, 10)
   var end = output.size
@@ -73,7 +108,7 @@ pub fn add_row(edit output: List<u8>, sample_number: u32, hundredths: [Int]) {
   output.push('\n')
 }
 
-pub const summary_heading = "sample,total,gravel,sand,silt,clay,D10 um,D50 um,D90 um,"
+const summary_heading = "sample,total,gravel,sand,silt,clay,D10 um,D50 um,D90 um,"
   + "mean phi,sorting phi,skewness,kurtosis\n"
 
 pub fn summary_row(sample: Sample, summary: Summary) -> Text {
