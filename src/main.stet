@@ -7,6 +7,7 @@ must not panic
 import cli
 import io
 import system
+import ./changes { was_seen_to_change }
 import ./failure { Failure }
 import ./header { Header, coarsest_phi, finest_phi }
 import ./merging { GroupSize }
@@ -207,20 +208,6 @@ fn print_table(edit input: io.Reader, options: Options) -> Bool fails Failure {
   all_accepted
 }
 
-// Looks at the file that's open, whatever has become of its name.
-fn stat(file: io.File) -> io.Stat fails Failure {
-  file.stat() catch e { fail :bad_input("{e}") }
-}
-
-// An ordinary file's size or modification time differs between two looks at it.
-spec fn was_seen_to_change() -> Bool {
-  any io.File.stat(_) returned first {
-    any io.File.stat(_) returned second {
-      first.kind is :file and (first.size != second.size or first.modified != second.modified)
-    }
-  }
-}
-
 // Returns whether every sample was accepted.
 fn run(options: Options) -> Bool fails Failure {
   claim never uses files except [files.read]
@@ -254,14 +241,10 @@ fn run(options: Options) -> Bool fails Failure {
   file = io.open(path) catch e { fail :bad_input("{e}") }
 
   // This comes first because a Reader stops at the size that the file has when it's made.
-  at_start = stat(file)
+  at_start = changes.look_at(file)
   var input = file.reader()
   all_accepted = print_table(edit input, options)
-  if at_start.kind is :file {
-    at_end = stat(file)
-    if at_end.size != at_start.size or at_end.modified != at_start.modified { fail :changed }
-  }
-
+  changes.check_unchanged(file, at_start)
   all_accepted
 }
 
