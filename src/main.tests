@@ -1,11 +1,9 @@
 // The helpers that run the real main on a simulated machine, and the tests of its input and output.
 // Each other subject has a file in end_to_end/.
-import system { FakeDisk }
 import server/scenarios { CommandResult, run_command, start_command, write_file }
-import ./instrument { third }
+import ./instrument
 import ./end_to_end/fixtures {
-  file_with_refusal, first_row, long_count, long_file, sample_8_refusal, three_bin_file,
-  three_bin_heading,
+  file_with_refusal, first_row, sample_8_refusal, three_bin_file, three_bin_heading,
 }
 
 pub fn with_tool(scene: fn()) { scenarios.run(main, autostart: false, scene) }
@@ -86,30 +84,4 @@ test "a reader that goes away ends the tool with 141" with scenarios {
     process.close_output()
     expect process.wait_for_exit(1m) == 141
   })
-}
-
-type LongFileOffset = Int where 0 <= it < 16 + 10 * long_count
-
-test "a cut at any byte is reported, even after the file is opened" (cut_at: LongFileOffset)
-    with Fs, Disk, FileInfo, FileControl = FakeDisk.new() {
-  io.save("in", long_file([third, third, third]))
-  var input = io.reader("in"), writer = NoticeWriter {}, table = List<u8>()
-  file = reading.read_header(edit input)
-  io.open_to_write("in").resize(cut_at)
-
-  var message = ""
-  _ = print_records(
-    edit input,
-    file,
-    :bins(1),
-    edit writer,
-    row => table.extend(row),
-  ) catch Failure.wrong_length(reason) {
-    message = reason
-  }
-
-  expect message.contains("cut short")
-
-  // Records that were read before the cut may have rows too.
-  expect table.starts_with(first_row.repeat(max(cut_at - 16, 0) / 10))
 }

@@ -1,12 +1,19 @@
 // Files that are shorter or longer than their headers say.
+import io
+import system { FakeDisk }
 import server/scenarios { run_command, write_file }
-import ../instrument
+import ../conversion
+import ../failure { Failure }
+import ../instrument { third }
 import ../main { anywhere, first_column, out_of_range, run_on, warning, with_tool, wrong_length }
 import ../model
+import ../notices { NoticeWriter }
+import ../reading
 import ./drawn { DrawnSample }
 import ./fixtures {
-  beach, file_with_refusal, first_row, five_bins_from, four_bin_file, four_bin_heading,
-  sample_8_refusal, samples_from, second_row, summary_heading, three_bin_file, three_bin_heading,
+  beach, file_with_refusal, first_row, five_bins_from, four_bin_file, four_bin_heading, long_count,
+  long_file, sample_8_refusal, samples_from, second_row, summary_heading, three_bin_file,
+  three_bin_heading,
 }
 
 test "a file that's cut short keeps its whole records, and is reported" with scenarios {
@@ -42,6 +49,32 @@ test "a header may promise far more records than the file holds" with scenarios 
   message = "the file is cut short: record 3 of {promised}, at byte 36, has 0 of its 10 bytes"
   expect run_on(instrument.promising(promised, file_with_refusal()))
     == wrong_length(message, three_bin_heading + first_row, sample_8_refusal)
+}
+
+type LongFileOffset = Int where 0 <= it < 16 + 10 * long_count
+
+test "a cut at any byte is reported, even after the file is opened" (cut_at: LongFileOffset)
+    with Fs, Disk, FileInfo, FileControl = FakeDisk.new() {
+  io.save("in", long_file([third, third, third]))
+  var input = io.reader("in"), writer = NoticeWriter {}, table = List<u8>()
+  file = reading.read_header(edit input)
+  io.open_to_write("in").resize(cut_at)
+
+  var message = ""
+  _ = conversion.convert_records(
+    edit input,
+    file,
+    :bins(1),
+    edit writer,
+    row => table.extend(row),
+  ) catch Failure.wrong_length(reason) {
+    message = reason
+  }
+
+  expect message.contains("cut short")
+
+  // Records that were read before the cut may have rows too.
+  expect table.starts_with(first_row.repeat(max(cut_at - 16, 0) / 10))
 }
 
 test "data after the last record is reported" with scenarios {
