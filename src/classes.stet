@@ -28,7 +28,7 @@ spec fn coarser_than(file: Header, weights: [Int], phi: Int) -> Int {
 }
 
 // Returns each class's share of the sample, in hundredths of a percent.
-pub fn to_hundredths(file: Header, weights: [Weight]) -> List<Int> {
+pub fn class_shares(file: Header, weights: [Weight]) -> List<Int> {
   proved require file.can_be_summarized() and weights.size == file.bin_count and weights.sum() > 0
   claim is_rounding(result, amounts(file, weights))
 
@@ -77,7 +77,7 @@ pub proof fn ignore_empty_ends(file: Header, weights: [Weight], wider: Header, p
   require file.is_widened(weights, wider, padded)
   require file.can_be_summarized() and wider.can_be_summarized()
   require weights.size == file.bin_count and weights.sum() > 0
-  claim to_hundredths(wider, padded) == to_hundredths(file, weights)
+  claim class_shares(wider, padded) == class_shares(file, weights)
 
   prove every phi: Int {
     coarser_than(wider, padded, phi) == coarser_than(file, weights, phi)

@@ -3,7 +3,7 @@ import ./model
 import ./rounding { heaviest }
 
 fn shares(first_edge: Int, bin_width: Int, weights: [Weight]) -> List<Int> {
-  to_hundredths(instrument.bins(first_edge, bin_width, weights.size), weights)
+  class_shares(instrument.bins(first_edge, bin_width, weights.size), weights)
 }
 
 test "a bin that ends at a boundary puts nothing past it" {

@@ -16,7 +16,7 @@ spec fn group(weights: [Int], group_size: Int, bin: Int) -> [Int] {
 
 // Returns each merged bin's share of the sample, in hundredths of a percent. It merges before it
 // rounds, because adding up rounded cells would add up their errors too.
-pub fn to_hundredths(weights: [Weight], group_size: GroupSize) -> List<Int> {
+pub fn merged_shares(weights: [Weight], group_size: GroupSize) -> List<Int> {
   require weights.size <= 65_535, weights.any(weight => weight > 0)
   claim is_rounding(result, merged(weights, group_size))
   claim if group_size == 1 { is_rounding(result, weights) }
@@ -59,12 +59,12 @@ fn merge(weights: [Weight], group_size: GroupSize) -> List<Int> {
 // A merged row is the sums of the unmerged cells, unless those sums break a rounding rule.
 pub proof fn shows_sums_that_keep_the_rules(weights: [Weight], group_size: GroupSize) {
   require weights.size <= 65_535, weights.any(weight => weight > 0)
-  require is_rounding(merged(to_hundredths(weights, 1), group_size), merged(weights, group_size))
-  claim to_hundredths(weights, group_size) == merged(to_hundredths(weights, 1), group_size)
+  require is_rounding(merged(merged_shares(weights, 1), group_size), merged(weights, group_size))
+  claim merged_shares(weights, group_size) == merged(merged_shares(weights, 1), group_size)
 
   rounding.is_unique(
-    to_hundredths(weights, group_size),
-    merged(to_hundredths(weights, 1), group_size),
+    merged_shares(weights, group_size),
+    merged(merged_shares(weights, 1), group_size),
     merged(weights, group_size),
   )
 }

@@ -28,7 +28,7 @@ pub fn summarize(file: Header, sample: Sample) -> Summary {
   proved require file.can_be_summarized() and sample.weights.size == file.bin_count
 
   // Each part is just what these calls give, whose own claims say the rest.
-  claim result.classes == classes.to_hundredths(file, sample.weights)
+  claim result.classes == classes.class_shares(file, sample.weights)
   claim result.p5 == percentiles.find(file, sample, 5)
   claim result.p10 == percentiles.find(file, sample, 10)
   claim result.p16 == percentiles.find(file, sample, 16)
@@ -55,7 +55,7 @@ pub fn summarize(file: Header, sample: Sample) -> Summary {
   proof percentiles.are_in_order(file, sample.weights, p25, 25, p75, 75)
 
   Summary {
-    classes: classes.to_hundredths(file, sample.weights),
+    classes: classes.class_shares(file, sample.weights),
     p5,
     p10,
     p16,

@@ -20,7 +20,7 @@ pub fn make_row(edit row: List<u8>, file: Header, columns: Columns, sample: Samp
   proved require sample.weights.size == file.bin_count
   proved require columns is :bins(_) or file.can_be_summarized()
   claim if columns is :bins(group_size) {
-    any merging.to_hundredths(_, _) returned hundredths {
+    any merging.merged_shares(_, _) returned hundredths {
       is_rounding(hundredths, merged(sample.weights, group_size))
         and row == bin_row_text(sample.number, hundredths)
     }
@@ -35,7 +35,7 @@ pub fn make_row(edit row: List<u8>, file: Header, columns: Columns, sample: Samp
   row.clear()
   match columns {
     :bins(group_size) =>
-      add_bin_row(edit row, sample.number, merging.to_hundredths(sample.weights, group_size))
+      add_bin_row(edit row, sample.number, merging.merged_shares(sample.weights, group_size))
     :summary => row.extend(summary_row(sample, summary.summarize(file, sample)))
   }
 }
