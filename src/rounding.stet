@@ -66,6 +66,39 @@ spec fn does_no_harm(hundredths: [Int], weights: [Int]) -> Bool {
 // Returns each bin's share of the total weight, in hundredths of a percent.
 pub simd fn to_hundredths(weights: [Weight]) -> List<Int> {
   require weights.size <= max_bins, weights.any(weight => weight > 0)
+  claim is_rounding(result, weights)
+
+  var total = 0
+  for weight in weights { total += weight }
+
+  round_shares(weights, total, :by_reciprocal((whole << weight_bits) / total))
+}
+
+// The same for weights that are too large for `to_hundredths`, whose speed depends on their limit.
+pub fn wide_to_hundredths(weights: [Int]) -> List<Int> {
+  proved require weights.size <= max_bins and every weight in weights { weight >= 0 }
+  proved require 0 < weights.sum() <= Int.max_value()
+  claim is_rounding(result, weights)
+
+  total = weights.sum()
+  round_shares(weights, total, :in_128_bits)
+}
+
+// How a weight is divided by the total, which is all that the two functions above differ in. Each
+// gets its own inlined copy of the steps below, so the choice isn't made again for each bin.
+type Division = by_reciprocal(Int) | in_128_bits
+
+spec fn Division.suits(self, weights: [Int], total: Int) -> Bool {
+  match self {
+    :by_reciprocal(reciprocal) => reciprocal == (whole << weight_bits) / total
+      and every weight in weights { weight < weight_limit }
+    :in_128_bits => true
+  }
+}
+
+inline fn round_shares(weights: [Int], total: Int, division: Division) -> List<Int> {
+  proved require total == weights.sum() and total > 0 and every weight in weights { weight >= 0 }
+  proved require division.suits(weights, total)
 
   // The first three are parts of the last, whose proof is too long unless they come first.
   claim is_floor_or_one_more(result, weights)
@@ -73,11 +106,8 @@ pub simd fn to_hundredths(weights: [Weight]) -> List<Int> {
   claim does_no_harm(result, weights)
   claim is_rounding(result, weights)
 
-  var total = 0
-  for weight in weights { total += weight }
-
   var hundredths = List.filled(weights.size, 0), remainders = List.filled(weights.size, 0)
-  spare = round_down(weights, total, edit hundredths, edit remainders)
+  spare = round_down(weights, total, division, edit hundredths, edit remainders)
   proof enough_remainders(remainders, spare, total)
   cutoff = find_cutoff(remainders, spare, total)
   hand_out(edit hundredths, remainders, spare, cutoff)
@@ -95,43 +125,17 @@ pub simd fn to_hundredths(weights: [Weight]) -> List<Int> {
   hundredths
 }
 
-// The same for weights that are too large for `to_hundredths`, whose speed depends on their limit.
-pub fn wide_to_hundredths(weights: [Int]) -> List<Int> {
-  proved require weights.size <= max_bins and every weight in weights { weight >= 0 }
-  proved require 0 < weights.sum() <= Int.max_value()
-  claim is_floor_or_one_more(result, weights)
-  claim favors_largest_remainders(result, weights)
-  claim does_no_harm(result, weights)
-  claim is_rounding(result, weights)
-
-  total = weights.sum()
-  var hundredths = List.filled(weights.size, 0), remainders = List.filled(weights.size, 0)
-  spare = round_wide_down(weights, total, edit hundredths, edit remainders)
-  proof enough_remainders(remainders, spare, total)
-  cutoff = find_cutoff(remainders, spare, total)
-  hand_out(edit hundredths, remainders, spare, cutoff)
-
-  // A fuller bin has a larger floor, or else a larger remainder, so it can't end up with less.
-  prove every a in 0..weights.size {
-    every b in 0..weights.size {
-      if weights[a] > weights[b] { hundredths[a] >= hundredths[b] }
-    }
-  } by {
-    fuller_bin_ranks_higher(weights[a], weights[b], total)
-  }
-
-  hundredths
-}
-
-// Does what `round_down` does, by dividing in 128 bits.
-inline fn round_wide_down(
+// Sets each bin's floor and remainder, and returns how many hundredths the floors leave spare.
+inline fn round_down(
   weights: [Int],
   total: Int,
+  division: Division,
   edit floors: [Int],
   edit remainders: [Int],
 ) -> Int {
   proved require total == weights.sum() and total > 0 and every weight in weights { weight >= 0 }
   proved require floors.size == weights.size and remainders.size == weights.size
+  proved require division.suits(weights, total)
   claim every bin, weight in weights {
     floors[bin] == floor_share(weight, total) and remainders[bin] == remainder_of(weight, total)
   }
@@ -144,47 +148,30 @@ inline fn round_wide_down(
   for bin, weight in weights {
     invariant (whole - spare) * total + remainders[..bin].sum() == whole * weights[..bin].sum()
 
-    scaled = i128(weight) * whole
-    floors[bin] = Int(scaled / total)
-    remainders[bin] = Int(scaled % total)
+    (floors[bin], remainders[bin]) = match division {
+      :by_reciprocal(reciprocal) => divide_by_reciprocal(weight, total, reciprocal)
+      :in_128_bits => divide_in_128_bits(weight, total)
+    }
+
     spare -= floors[bin]
   }
 
   spare
 }
 
-// Sets each bin's floor and remainder, and returns how many hundredths the floors leave spare.
-inline fn round_down(
-  weights: [Weight],
-  total: Int,
-  edit floors: [Int],
-  edit remainders: [Int],
-) -> Int {
-  proved require total == weights.sum() and 0 < total <= max_bins * weight_limit
-  proved require floors.size == weights.size and remainders.size == weights.size
-  claim every bin, weight in weights {
-    floors[bin] == floor_share(weight, total) and remainders[bin] == remainder_of(weight, total)
-  }
+// Returns the quotient and remainder of `weight * whole / total`, however large the weight is.
+inline fn divide_in_128_bits(weight: Int, total: Int) -> (Int, Int) {
+  proved require 0 <= weight <= total and 0 < total
+  claim result.0 == floor_share(weight, total) and result.1 == remainder_of(weight, total)
 
-  claim result == whole - floors.sum()
-  claim remainders.sum() == result * total
-
-  reciprocal = (whole << weight_bits) / total
-  var spare = whole
-  for bin, weight in weights {
-    invariant (whole - spare) * total + remainders[..bin].sum() == whole * weights[..bin].sum()
-
-    (floors[bin], remainders[bin]) = divide_share(weight, total, reciprocal)
-    spare -= floors[bin]
-  }
-
-  spare
+  scaled = i128(weight) * whole
+  (Int(scaled / total), Int(scaled % total))
 }
 
-// Returns the quotient and remainder of `weight * whole / total`. It multiplies by the total's
-// reciprocal, since a division for each bin would be the slowest part of rounding. The reciprocal
-// was rounded down, so the estimate may be one too low.
-inline fn divide_share(weight: Weight, total: Int, reciprocal: Int) -> (Int, Int) {
+// The same for a `Weight`. It multiplies by the total's reciprocal, since a division for each bin
+// would be the slowest part of rounding. The reciprocal was rounded down, so the estimate may be
+// one too low.
+inline fn divide_by_reciprocal(weight: Weight, total: Int, reciprocal: Int) -> (Int, Int) {
   proved require 0 < total and weight <= total and reciprocal == (whole << weight_bits) / total
   claim result.0 == floor_share(weight, total) and result.1 == remainder_of(weight, total)
   claim result.0 * total + result.1 == weight * whole and 0 <= result.0 <= whole
