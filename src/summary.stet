@@ -24,7 +24,8 @@ pub type Summary {
   // No statistic divides by zero.
   claim @p5.is_below(@p95) and @p16.is_below(@p84) and @p25.is_below(@p75)
 
-pub fn summarize(file: Header, sample: Sample) -> Summary {
+// It's `simd` so that the loops inlined into it can use the processor's newer instructions.
+pub simd fn summarize(file: Header, sample: Sample) -> Summary {
   proved require file.can_be_summarized() and sample.weights.size == file.bin_count
 
   // Each part is just what these calls give, whose own claims say the rest.
