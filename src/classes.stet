@@ -1,8 +1,9 @@
 // Divides a sample among gravel, sand, silt and clay.
 part proofs/classes
 
-import ./header { Header, coarsest_phi, finest_phi, one_phi }
+import ./header { Header, one_phi }
 import ./rounding { Weight, is_rounding }
+import ./summary_bins { adds_empty_end, can_be_summarized, coarsest_phi, finest_phi }
 
 // The classes and their edges in phi. They're in the order of the columns, which also settles ties.
 table Class | coarse: Int  | fine: Int {
@@ -29,7 +30,7 @@ spec fn coarser_than(file: Header, weights: [Int], phi: Int) -> Int {
 
 // Returns each class's share of the sample, in hundredths of a percent.
 pub fn class_shares(file: Header, weights: [Weight]) -> List<Int> {
-  proved require file.can_be_summarized() and weights.size == file.bin_count and weights.sum() > 0
+  proved require can_be_summarized(file) and weights.size == file.bin_count and weights.sum() > 0
   claim is_rounding(result, amounts(file, weights))
 
   rounding.wide_to_hundredths(measure(file, weights))
@@ -37,7 +38,7 @@ pub fn class_shares(file: Header, weights: [Weight]) -> List<Int> {
 
 // Returns each class's exact amount.
 fn measure(file: Header, weights: [Weight]) -> List<Int> {
-  proved require file.can_be_summarized() and weights.size == file.bin_count and weights.sum() > 0
+  proved require can_be_summarized(file) and weights.size == file.bin_count and weights.sum() > 0
   claim result == amounts(file, weights)
   claim result.size == 4 and every amount in result { amount >= 0 }
   claim 0 < result.sum() <= Int.max_value()
@@ -51,7 +52,7 @@ fn measure(file: Header, weights: [Weight]) -> List<Int> {
 
 // Adds up each bin's weight times the part of its width that lies in the class.
 fn amount_in(class: Class, file: Header, weights: [Weight]) -> Int {
-  proved require file.can_be_summarized() and weights.size == file.bin_count
+  proved require can_be_summarized(file) and weights.size == file.bin_count
   claim result >= 0
   claim result
     == coarser_than(file, weights, class.fine * one_phi)
@@ -74,8 +75,8 @@ fn amount_in(class: Class, file: Header, weights: [Weight]) -> Int {
 
 // An empty bin at either end changes no class.
 pub proof fn ignore_empty_ends(file: Header, weights: [Weight], wider: Header, padded: [Weight]) {
-  require file.is_widened(weights, wider, padded)
-  require file.can_be_summarized() and wider.can_be_summarized()
+  require adds_empty_end(file, weights, wider, padded)
+  require can_be_summarized(file) and can_be_summarized(wider)
   require weights.size == file.bin_count and weights.sum() > 0
   claim class_shares(wider, padded) == class_shares(file, weights)
 

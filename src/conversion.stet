@@ -3,10 +3,11 @@ import io
 import system
 import ./changes { was_seen_to_change }
 import ./failure { Failure }
-import ./header { Header, coarsest_phi, finest_phi }
+import ./header { Header }
 import ./notices { NoticeWriter }
 import ./reading { offset_of }
 import ./record
+import ./summary_bins { can_be_summarized, coarsest_phi, finest_phi }
 import ./tables { Columns }
 
 // Converts the file at `path` and checks that it didn't change meanwhile, or converts standard
@@ -81,7 +82,7 @@ fn convert_input(edit input: io.Reader, columns: Columns) -> Bool fails Failure 
   claim never fails :changed
 
   file = reading.read_header(edit input)
-  if columns is :summary and not file.can_be_summarized() {
+  if columns is :summary and not can_be_summarized(file) {
     fail :bad_input("--summary needs bins within phi {coarsest_phi} to {finest_phi}")
   }
 
@@ -124,7 +125,7 @@ pub fn convert_records(
   print: fn([u8]) fails io.Error,
 ) -> Bool fails Failure | io.Error {
   proved require input.position() == 16 and input.end == system.no_limit
-  proved require columns is :bins(_) or file.can_be_summarized()
+  proved require columns is :bins(_) or can_be_summarized(file)
   claim never uses files except [files.read]
   claim never uses Stderr except [convert_record]
 
@@ -192,7 +193,7 @@ fn convert_record(
   print: fn([u8]) fails io.Error,
 ) -> Bool fails io.Error {
   require bytes.size == record.size(file.bin_count)
-  proved require columns is :bins(_) or file.can_be_summarized()
+  proved require columns is :bins(_) or can_be_summarized(file)
   claim if succeeds { result == record.is_acceptable(bytes, file.bin_count) }
 
   // Its notice, if it needs one, comes from screening its own bytes just once.

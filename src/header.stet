@@ -53,24 +53,6 @@ pub fn Header.edge(self, bin: u16) -> Int { Int(@first_edge) + Int(bin) * @bin_w
 
 pub spec fn Header.edge_at(self, bin: Int) -> Int { @first_edge + bin * @bin_width }
 
-// `wider` has these bins and one more, which comes first or last.
-pub spec fn Header.is_widened(self, weights: [Int], wider: Header, padded: [Int]) -> Bool {
-  wider.bin_width == @bin_width
-    and wider.bin_count == @bin_count + 1
-    and (wider.first_edge == @first_edge - @bin_width and padded == [0] + weights
-      or wider.first_edge == @first_edge and padded == weights + [0])
-}
-
-// A summary needs every bin to lie between these.
-pub const coarsest_phi = -12
-pub const finest_phi = 20
-
-pub fn Header.can_be_summarized(self) -> Bool {
-  claim result == every bin in 0..=Int(@bin_count) { -120_000 <= @edge_at(bin) <= 200_000 }
-
-  @edge(0) >= coarsest_phi * one_phi and @edge(@bin_count) <= finest_phi * one_phi
-}
-
 // Names a bin by its edges, as in "phi -0.5 to 0.25".
 pub fn Header.bin_name(self, bin: u16) -> Text { @span_name(bin, bin) }
 

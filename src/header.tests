@@ -24,15 +24,3 @@ test "a bin is named by its exact edges" {
   widest = Header { record_count: 0, first_edge: 0x7fff_ffff, bin_width: 65_535, bin_count: 65_535 }
   expect widest.bin_name(65_534) == "phi 644225.4337 to 644231.9872"
 }
-
-fn can_summarize(first_edge: i32, bin_width: Positive, bin_count: Positive) -> Bool {
-  Header { record_count: 0, first_edge, bin_width, bin_count }.can_be_summarized()
-}
-
-test can_summarize {
-  -120_000, 10_000, 32        => true
-  -120_001, 10_000, 32        => false
-  -119_999, 10_000, 32        => false
-  199_999, 1, 1               => true
-  0x7fff_ffff, 65_535, 65_535 => false
-}

@@ -3,6 +3,7 @@ part proofs/percentiles
 
 import ./header { Header, one_phi }
 import ./samples { Sample }
+import ./summary_bins { can_be_summarized }
 
 pub type Percent = Int where 0 < it < 100
 
@@ -62,7 +63,7 @@ spec fn first_filled_edge(edge: Int, width: Int, weights: [Int]) -> Int {
 // Returns the phi at which `percent` of the sample is coarser. If that's so all across a run of
 // empty bins, it's the middle of the run.
 pub fn find(file: Header, sample: Sample, percent: Percent) -> ExactPhi {
-  proved require file.can_be_summarized() and sample.weights.size == file.bin_count
+  proved require can_be_summarized(file) and sample.weights.size == file.bin_count
   claim is_percentile(result, file, sample.weights, percent)
   claim (result.numerator, result.denominator)
     == terms(file.first_edge, file.bin_width, sample.weights, percent * sample.total_weight)

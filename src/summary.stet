@@ -4,6 +4,7 @@ import ./header { Header }
 import ./percentiles { ExactPhi, Percent }
 import ./ratio { Ratio }
 import ./samples { Sample }
+import ./summary_bins { adds_empty_end, can_be_summarized }
 
 // All that a sample's row is made from, besides its number and total. Only the classes are rounded.
 pub type Summary {
@@ -26,7 +27,7 @@ pub type Summary {
 
 // It's `simd` so that the loops inlined into it can use the processor's newer instructions.
 pub simd fn summarize(file: Header, sample: Sample) -> Summary {
-  proved require file.can_be_summarized() and sample.weights.size == file.bin_count
+  proved require can_be_summarized(file) and sample.weights.size == file.bin_count
 
   // Each part is just what these calls give, whose own claims say the rest.
   claim result.classes == classes.class_shares(file, sample.weights)
@@ -113,9 +114,9 @@ pub proof fn empty_ends_change_nothing(
   wider: Header,
   padded: Sample,
 ) {
-  require file.can_be_summarized() and wider.can_be_summarized()
+  require can_be_summarized(file) and can_be_summarized(wider)
   require sample.weights.size == file.bin_count
-  require file.is_widened(sample.weights, wider, padded.weights)
+  require adds_empty_end(file, sample.weights, wider, padded.weights)
   claim padded.total_weight == sample.total_weight
   claim summarize(wider, padded) == summarize(file, sample)
 

@@ -4,6 +4,7 @@ import ./merging { GroupSize, merged }
 import ./rounding { is_rounding, whole }
 import ./samples { Sample }
 import ./summary { Summary }
+import ./summary_bins { can_be_summarized }
 
 // What the table shows of each sample.
 pub type Columns = bins(GroupSize) | summary
@@ -18,7 +19,7 @@ pub fn heading(file: Header, columns: Columns) -> Text {
 // Puts the sample's row in `row`, which is a buffer that's reused.
 pub fn make_row(edit row: List<u8>, file: Header, columns: Columns, sample: Sample) {
   proved require sample.weights.size == file.bin_count
-  proved require columns is :bins(_) or file.can_be_summarized()
+  proved require columns is :bins(_) or can_be_summarized(file)
   claim if columns is :bins(group_size) {
     any merging.merged_shares(_, _) returned hundredths {
       is_rounding(hundredths, merged(sample.weights, group_size))
