@@ -2,14 +2,20 @@
 part proofs/percentiles
 
 import ./header { Header, one_phi }
+import ./ratio { Ratio }
 import ./samples { Sample }
 import ./summary_bins { can_be_summarized }
 
 pub type Percent = Int where 0 < it < 100
 
-// It's `numerator / denominator` phi.
+// It's `numerator / denominator` phi. This isn't a Ratio, because a percentile fits in plain
+// integers, which a proof can compare with `==` and a size can be worked out from in floats. Only
+// the statistics need a Ratio's big ones.
 pub data ExactPhi { numerator: i128, denominator: i128 } where denominator > 0
 
+pub fn ExactPhi.to_ratio(self) -> Ratio { Ratio(@numerator, @denominator) }
+
+// The same order as `Ratio.is_below`, which is written for big integers.
 pub spec fn ExactPhi.is_below(self, other: ExactPhi) -> Bool {
   @numerator * other.denominator < other.numerator * @denominator
 }
@@ -42,11 +48,17 @@ spec fn is_run_at(weights: [Int], from: Int, to: Int, percent: Int) -> Bool {
     and 100 * weights[..from].sum() == percent * weights.sum()
 }
 
-// The very numerator and denominator that `find` gives, since a size is worked out from those.
-pub spec fn terms(edge: Int, width: Int, weights: [Int], wanted: Int) -> (Int, Int) {
+// The very numerator and denominator that `find` gives, since a size is worked out from those. The
+// bins begin at `edge`, and `wanted` is the amount that's to be coarser, in hundredths of a weight.
+pub spec fn numerator_and_denominator(
+  edge: Int,
+  width: Int,
+  weights: [Int],
+  wanted: Int,
+) -> (Int, Int) {
   weight = weights.first() else return (0, 0)
   if wanted > 100 * weight {
-    return terms(edge + width, width, weights[1..], wanted - 100 * weight)
+    return numerator_and_denominator(edge + width, width, weights[1..], wanted - 100 * weight)
   }
 
   if wanted < 100 * weight {
@@ -65,8 +77,12 @@ spec fn first_filled_edge(edge: Int, width: Int, weights: [Int]) -> Int {
 pub fn find(file: Header, sample: Sample, percent: Percent) -> ExactPhi {
   proved require can_be_summarized(file) and sample.weights.size == file.bin_count
   claim is_percentile(result, file, sample.weights, percent)
-  claim (result.numerator, result.denominator)
-    == terms(file.first_edge, file.bin_width, sample.weights, percent * sample.total_weight)
+  claim (result.numerator, result.denominator) == numerator_and_denominator(
+    file.first_edge,
+    file.bin_width,
+    sample.weights,
+    percent * sample.total_weight,
+  )
   claim every from in 0..sample.weights.size {
     every to in 0..sample.weights.size {
       if is_run_at(sample.weights, from, to, percent) {
@@ -83,8 +99,8 @@ pub fn find(file: Header, sample: Sample, percent: Percent) -> ExactPhi {
   while wanted > 100 * weights[bin] {
     invariant 0 <= bin < weights.size
     invariant wanted > 0 and wanted == percent * total - 100 * weights[..bin].sum()
-    invariant terms(file.first_edge, file.bin_width, weights, percent * total)
-      == terms(file.edge_at(bin), file.bin_width, weights[bin..], wanted)
+    invariant numerator_and_denominator(file.first_edge, file.bin_width, weights, percent * total)
+      == numerator_and_denominator(file.edge_at(bin), file.bin_width, weights[bin..], wanted)
 
     wanted -= 100 * weights[bin]
     bin += 1
@@ -152,8 +168,10 @@ pub proof fn are_in_order(
 // An empty bin at either end changes no percentile.
 pub proof fn ignore_empty_ends(edge: Int, width: Int, weights: [Int], wanted: Int) {
   require 0 < wanted < 100 * weights.sum()
-  claim terms(edge - width, width, [0] + weights, wanted) == terms(edge, width, weights, wanted)
-  claim terms(edge, width, weights + [0], wanted) == terms(edge, width, weights, wanted)
+  claim numerator_and_denominator(edge - width, width, [0] + weights, wanted)
+    == numerator_and_denominator(edge, width, weights, wanted)
+  claim numerator_and_denominator(edge, width, weights + [0], wanted)
+    == numerator_and_denominator(edge, width, weights, wanted)
 
   if wanted > 100 * weights[0] {
     ignore_empty_ends(edge + width, width, weights[1..], wanted - 100 * weights[0])

@@ -1,5 +1,5 @@
 // Exact fractions. A statistic's numerator can take over 300 bits, and a float could round it to
-// the wrong side of a half.
+// the wrong side of a half. The percentiles that it's made from are small enough to be an ExactPhi.
 import big { Integer }
 
 // It isn't kept in lowest terms.

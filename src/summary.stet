@@ -77,7 +77,7 @@ pub fn Summary.sizes(self) -> [F64; 3] {
 }
 
 pub fn Summary.mean(self) -> Ratio {
-  to_ratio(@p16).plus(to_ratio(@p50)).plus(to_ratio(@p84)).over(Ratio(3, 1))
+  @p16.to_ratio().plus(@p50.to_ratio()).plus(@p84.to_ratio()).over(Ratio(3, 1))
 }
 
 pub fn Summary.sorting(self) -> Ratio {
@@ -102,10 +102,8 @@ fn skew(coarse: ExactPhi, median: ExactPhi, fine: ExactPhi) -> Ratio {
 fn span(coarse: ExactPhi, fine: ExactPhi) -> Ratio {
   claim result.is_positive() == coarse.is_below(fine)
 
-  to_ratio(fine).minus(to_ratio(coarse))
+  fine.to_ratio().minus(coarse.to_ratio())
 }
-
-fn to_ratio(phi: ExactPhi) -> Ratio { Ratio(phi.numerator, phi.denominator) }
 
 // An empty bin at either end changes nothing, and so nor does any number of them.
 pub proof fn empty_ends_change_nothing(
