@@ -1,23 +1,23 @@
 #!/usr/bin/env python3
-"""Checks the offsets that the built program, $PROGRAM, reports in an input of over 4 GiB."""
+"""Checks the offsets that the built program, $PROGRAM, notices in an input of over 4 GiB."""
 import os
-import struct
 import subprocess
 
-HEADER_SIZE = 16
+import instrument
+from instrument import HALF, NAN
+
 BINS = 65_535
-RECORD_SIZE = 4 + 2 * BINS
+RECORD_SIZE = instrument.record_size(BINS)
 COUNT = 2**32 // RECORD_SIZE + 4  # The last three records begin past 4 GiB.
-NAN, HALF = 0x7E00, 0x3800
 ANYWHERE = "laser-sizer: the damage could be anywhere in the file, so any row may be wrong"
 
 
 def offset(index):
-    return HEADER_SIZE + index * RECORD_SIZE
+    return instrument.offset(index, BINS)
 
 
 def header(promised):
-    return struct.pack("<4sIiHH", b"LSZ1", promised, 0, 10_000, BINS)
+    return instrument.header(promised, 0, 10_000, BINS)
 
 
 def decode(argument, pieces=()):
@@ -31,7 +31,7 @@ def decode(argument, pieces=()):
 
 
 def record(number, last_fraction):
-    return struct.pack(f"<I{BINS}H", number, *[0] * (BINS - 1), last_fraction)
+    return instrument.record(number, [0] * (BINS - 1) + [last_fraction])
 
 
 # Every byte of the records is zero, until the last three.
@@ -40,7 +40,7 @@ assert offset(BLANKS) > 2**32
 ending = record(1, NAN) + record(2, HALF) + record(3, 0)
 rows = ["2" + ",0" * (BINS - 1) + ",10000"]
 all_zero = "all of its fractions are zero"
-reports = [f"refused sample 0 at byte {offset(i)}: {all_zero}" for i in range(BLANKS)] + [
+notices = [f"refused sample 0 at byte {offset(i)}: {all_zero}" for i in range(BLANKS)] + [
     f"refused sample 1 at byte {offset(BLANKS)}: the fraction for phi 65534 to 65535 is NaN",
     f"suspect sample 2 at byte {offset(BLANKS + 1)}: its fractions add up to 0.500, not 1",
     f"refused sample 3 at byte {offset(BLANKS + 2)}: {all_zero}",
@@ -52,7 +52,7 @@ cut_short = (
     f"laser-sizer: the file is cut short: record {COUNT + 1} of 4294967295, "
     f"at byte {offset(COUNT)}, has 0 of its {RECORD_SIZE} bytes"
 )
-assert decode("-", pieces) == (2, rows, reports + [cut_short, ANYWHERE]), "wrong output from a pipe"
+assert decode("-", pieces) == (2, rows, notices + [cut_short, ANYWHERE]), "wrong output from a pipe"
 
 # From a file with a byte too many. The blank records are a hole, which takes no room on the disk.
 try:
@@ -61,6 +61,6 @@ try:
         file.seek(offset(BLANKS))
         file.write(ending + b"\0")
     extra = f"laser-sizer: there's more data after the last record, at byte {offset(COUNT)}"
-    assert decode("in") == (2, rows, reports + [extra, ANYWHERE]), "wrong output from a file"
+    assert decode("in") == (2, rows, notices + [extra, ANYWHERE]), "wrong output from a file"
 finally:
     os.remove("in")

@@ -3,14 +3,12 @@
 import math
 import os
 import random
-import struct
 import subprocess
 from decimal import Decimal
 from fractions import Fraction
 
-HEADER_SIZE = 16
-LARGEST = 0x7BFF
-NAN, INFINITY, NEGATIVE, MINUS_ZERO = 0x7E00, 0x7C00, 0xB800, 0x8000
+import instrument
+from instrument import INFINITY, LARGEST, MINUS_ZERO, NAN, NEGATIVE
 
 
 def largest_remainder(values):
@@ -60,37 +58,34 @@ def check(samples, repeats=1, first_edge=-10_000, width=1250, merge=None):
     group_size = merge or 1
     kept = edges[:-1:group_size] + edges[-1:]
     columns = [f"phi {coarse} to {fine}" for coarse, fine in zip(kept, kept[1:])]
-    records, rows, reported = [], [], []
-    for index, patterns in enumerate(samples):
-        number = random.getrandbits(32)
-        record = struct.pack(f"<I{bins}H", number, *patterns)
-        records.append(record)
-        values = struct.unpack_from(f"<{bins}e", record, 4)
+    numbers = [random.getrandbits(32) for _ in samples]
+    rows, verdicts = [], []
+    for index, (number, patterns) in enumerate(zip(numbers, samples)):
+        values = instrument.values_of(patterns)
         if reason := reason_to_refuse(values, names):
-            reported.append(("refused", index, number, reason))
+            verdicts.append(("refused", index, number, reason))
         else:
             rows.append(",".join(map(str, [number, *merged_row(values, group_size)])) + "\n")
             if (total := suspect_total(values)) is not None:
                 reason = f"its fractions add up to {total}, not 1"
-                reported.append(("suspect", index, number, reason))
+                verdicts.append(("suspect", index, number, reason))
 
     with open("in", "wb") as file:
-        file.write(struct.pack("<4sIiHH", b"LSZ1", len(samples) * repeats, first_edge, width, bins))
-        file.write(b"".join(records) * repeats)
+        file.write(instrument.whole_file(numbers, samples, first_edge, width, repeats))
     options = ["--merge", str(merge)] if merge else []
     run = subprocess.run([os.environ["PROGRAM"], *options, "in"], capture_output=True)
 
     heading, *table = run.stdout.decode().splitlines(keepends=True)
     assert heading == ",".join(["sample", *columns]) + "\n", f"wrong heading for {bins} bins"
     assert table == rows * repeats, f"wrong table for {bins} bins"
-    reports = [
+    notices = [
         f"{verdict} sample {number} at byte "
-        f"{HEADER_SIZE + (repeat * len(samples) + index) * (4 + 2 * bins)}: {reason}\n"
+        f"{instrument.offset(repeat * len(samples) + index, bins)}: {reason}\n"
         for repeat in range(repeats)
-        for verdict, index, number, reason in reported
+        for verdict, index, number, reason in verdicts
     ]
-    assert run.stderr.decode() == "".join(reports), f"wrong messages for {bins} bins"
-    assert run.returncode == (1 if len(rows) < len(samples) else 0)
+    assert run.stderr.decode() == "".join(notices), f"wrong messages for {bins} bins"
+    assert run.returncode == (1 if len(rows) < len(samples) else 0), f"wrong code for {bins} bins"
 
 
 def random_sample(bins):
@@ -114,7 +109,7 @@ def flawed_samples(bins, first_bad):
 def adding_up_to(steps):
     """Three fractions whose total is exactly this many steps of 2^-24."""
     parts = [steps >> 14 << 14, steps & 0x3FF8, steps & 7]
-    return struct.unpack("<3H", struct.pack("<3e", *(part / 2**24 for part in parts)))
+    return instrument.patterns_of([part / 2**24 for part in parts])
 
 
 random.seed(1)

@@ -3,14 +3,15 @@
 import math
 import os
 import random
-import struct
 import subprocess
 from decimal import Decimal, getcontext
 from fractions import Fraction
 from itertools import accumulate
 
+import instrument
+from instrument import LARGEST, QUARTER, TWO
+
 getcontext().prec = 40
-LARGEST, QUARTER = 0x7BFF, 0x3400
 CLASSES = [(-math.inf, -1), (-1, 4), (4, 8), (8, math.inf)]
 
 
@@ -73,20 +74,20 @@ def check(samples, first_edge, width, repeats=1):
     """Summarizes a file that has these samples' bit patterns, `repeats` times over."""
     bins = len(samples[0])
     edges = [Fraction(first_edge + width * i, 10_000) for i in range(bins + 1)]
-    records = [struct.pack(f"<I{bins}H", n, *patterns) for n, patterns in enumerate(samples)]
-    header = struct.pack("<4sIiHH", b"LSZ1", len(samples) * repeats, first_edge, width, bins)
+    file = instrument.whole_file(range(len(samples)), samples, first_edge, width, repeats)
     command = [os.environ["PROGRAM"], "--summary", "-"]
-    run = subprocess.run(command, input=header + b"".join(records) * repeats, capture_output=True)
-    assert run.returncode == 0
+    run = subprocess.run(command, input=file, capture_output=True)
+    assert run.returncode == 0, f"wrong code for {bins} bins"
 
-    totals = [sum(map(Fraction, struct.unpack_from(f"<{bins}e", record, 4))) for record in records]
+    exact_samples = [list(map(Fraction, instrument.values_of(patterns))) for patterns in samples]
+    totals = map(sum, exact_samples)
     endings = {
         number: f"its fractions add up to {three_decimals(total)}, not 1\n"
         for number, total in enumerate(totals)
         if abs(total - 1) > Fraction("0.05")
     }
     warnings = [
-        f"suspect sample {number} at byte {16 + index * len(records[0])}: {endings[number]}"
+        f"suspect sample {number} at byte {instrument.offset(index, bins)}: {endings[number]}"
         for index, number in enumerate([*range(len(samples))] * repeats)
         if number in endings
     ]
@@ -94,8 +95,7 @@ def check(samples, first_edge, width, repeats=1):
 
     rows = run.stdout.decode().splitlines()[1:]
     assert len(rows) == len(samples) * repeats and rows == rows[: len(samples)] * repeats
-    for number, (record, row) in enumerate(zip(records, rows)):
-        values = [Fraction(value) for value in struct.unpack_from(f"<{bins}e", record, 4)]
+    for number, (values, row) in enumerate(zip(exact_samples, rows)):
         allowed, cells = [{str(number)}, *cells_allowed(values, edges)], row.split(",")
         is_right = len(cells) == 13 and all(cell in texts for cell, texts in zip(cells, allowed))
         assert is_right, f"{bins} bins of {width} from {first_edge}: {row} isn't {allowed}"
@@ -103,7 +103,7 @@ def check(samples, first_edge, width, repeats=1):
 
 def random_sample(bins):
     # A few small whole numbers make ties, halves and percentiles that fall in runs of empty bins.
-    whole_numbers = struct.unpack("<5H", struct.pack("<5e", 0, 0, 1, 2, 5))
+    whole_numbers = instrument.patterns_of([0, 0, 1, 2, 5])
     any_patterns = [0] + [random.randint(1, LARGEST) for _ in range(random.choice([1, 3, bins]))]
     patterns = random.choices(random.choice([whole_numbers, any_patterns]), k=bins)
     return patterns if any(patterns) else random_sample(bins)
@@ -125,7 +125,7 @@ for first_edge, width in [(-120_000, 1), (-120_000, 999), (199_992, 1)]:
 
 # The most bins, over the whole range. A narrow peak with far tails has a huge kurtosis.
 peaked = [QUARTER] + [0] * 63_998 + [QUARTER]
-peaked[32_000] = 0x4000
+peaked[32_000] = TWO
 check([[LARGEST] * 64_000, peaked], -120_000, 5)
 check([random_sample(65_535)], -100_000, 4)
 
