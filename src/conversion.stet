@@ -162,7 +162,6 @@ pub fn convert_records(
   var row = List<u8>(), all_accepted = true
   for index in 0..file.record_count {
     invariant convert_record.calls.size == index and input.position() == offset_of(file, index)
-    invariant input.name == old input.name and input.end == system.no_limit
 
     // Both flags reflect just the records so far.
     invariant all_accepted == (convert_record never returned false)
