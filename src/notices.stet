@@ -46,12 +46,7 @@ pub fn screen_record(file: Header, bytes: [u8], offset: Int, edit writer: Notice
   sample
 }
 
-fn refusal_line(
-  file: header.Header,
-  sample_number: u32,
-  offset: Int,
-  refusal: record.Refusal,
-) -> Text {
+fn refusal_line(file: Header, sample_number: u32, offset: Int, refusal: Refusal) -> Text {
   reason = match refusal {
     :bad_fraction(bin, flaw) => "the fraction for {file.bin_name(bin)} is {flaw.description}"
     :all_zero => "all of its fractions are zero"
